@@ -1,0 +1,19 @@
+// What the systems say to each other. Any message may be lost, late, out of order or repeated.
+import ./payroll { SystemId }
+
+pub type Decision = commit | abort
+
+// `unchanged` means that nothing in the branch has postings, so it needn't hear the outcome.
+pub type Vote = yes | no | unchanged
+
+// From a parent to its child.
+pub type Request = prepare | outcome(Decision)
+
+// From a child to its parent.
+pub type Reply =
+  | vote(Vote)
+  | inquiry    // asks for the outcome
+  | committed  // the parent no longer has to remember the commit for this child
+
+// Messages only travel along the tree's links, so the child names both ends.
+pub type Message = down(child: SystemId, Request) | up(child: SystemId, Reply)

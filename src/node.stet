@@ -1,0 +1,174 @@
+// The rules that each system follows: two-phase commit over a tree, with presumed abort.
+//
+// A node sees only its own state. Each method handles one event and returns the messages to send,
+// so whatever it saves is saved before they leave. A crash in between looks like their loss.
+import ./messages { Decision, Message, Reply, Request, Vote }
+import ./payroll { Posting, SystemId, root }
+
+pub type Phase =
+  | working      // it hasn't been asked to prepare
+  | polling      // it's waiting for its children's votes
+  | dropped_out  // it voted `unchanged`
+  | in_doubt     // on disk: it voted `yes`, and is stuck until it hears the outcome
+  | committing   // on disk: the decision record, kept until every participant has committed
+  | no_record    // it aborted, crashed before voting, or finished committing
+
+// What became of a system's own postings. This is the payroll data and not a decision record, so
+// no other system is ever answered from it.
+pub type Books = pending | untouched | ended(Decision)
+
+pub type Node {
+  pub readonly id: SystemId,
+  pub readonly postings: Frozen<List<Posting>>,
+  pub readonly books: Books = :pending,
+  pub readonly phase: Phase = :working,
+  // The children that haven't voted yet.
+  pub readonly awaited: Set<SystemId>,
+  // The children that voted `yes`, and may not know the outcome. They're part of the disk's record.
+  pub readonly participants: Set<SystemId> = Set(),
+}
+
+pub fn Node.new(id: SystemId, take children: Set<SystemId>, take postings: List<Posting>) -> Node {
+  Node { id, postings: Frozen.of(postings), awaited: children }
+}
+
+// Until it votes, a system is free to abort on its own. The root's vote is the outcome.
+pub fn Node.has_voted(self) -> Bool { @phase is not (:working | :polling) }
+
+pub fn Node.is_settled(self) -> Bool { @phase is :dropped_out | :no_record }
+
+pub fn Node.on_request(edit self, request: Request) -> List<Message> {
+  match request {
+    :prepare => @on_prepare()
+    :outcome(:commit) => @on_commit()
+    :outcome(:abort) => @on_abort()
+  }
+}
+
+pub fn Node.on_reply(edit self, child: SystemId, reply: Reply) -> List<Message> {
+  match reply {
+    :vote(vote) => @on_vote(child, vote)
+    :inquiry => @answer_inquiry(child)
+    :committed => @on_committed(child)
+  }
+}
+
+// Sends again whatever hasn't been answered. A timer calls this.
+pub fn Node.retry(self) -> List<Message> {
+  match @phase {
+    :polling => to_each(@awaited, :prepare)
+    :in_doubt => [:up(@id, :inquiry)]
+    :committing => to_each(@participants, :outcome(:commit))
+    :working | :dropped_out | :no_record => []
+  }
+}
+
+// Aborts if it's still free to, because it rejects the run or has waited too long.
+pub fn Node.give_up(edit self) -> List<Message> {
+  if @has_voted() { return [] }
+  refusal: List<Message> = if @phase is :polling and @id != root { @vote(:no) } else { [] }
+  refusal + @abort()
+}
+
+// Loses all that isn't on disk. Postings that weren't prepared are rolled back.
+pub fn Node.crash(edit self) {
+  match @phase {
+    :working | :polling => _ = @abort()
+    :dropped_out => @phase = :no_record
+    :in_doubt | :committing | :no_record => {}
+  }
+}
+
+fn Node.on_prepare(edit self) -> List<Message> {
+  match @phase {
+    :working => {
+      @phase = :polling
+      if @awaited.is_empty() { @finish_polling() } else { to_each(@awaited, :prepare) }
+    }
+    :polling | :committing => []
+    :dropped_out => @vote(:unchanged)
+    :in_doubt => @vote(:yes)
+    :no_record => if @id == root { [] } else { @vote(:no) }
+  }
+}
+
+fn Node.on_vote(edit self, child: SystemId, vote: Vote) -> List<Message> {
+  if @phase is not :polling or not @awaited.has(child) { return [] }
+  match vote {
+    :no => return @give_up()
+    :yes => @participants.add(child)
+    :unchanged => {}
+  }
+
+  @awaited.swap_remove(child)
+  if @awaited.is_empty() { @finish_polling() } else { [] }
+}
+
+// Every child has voted, and none said no.
+fn Node.finish_polling(edit self) -> List<Message> {
+  if @id == root { return @commit() }
+  if @postings.value.is_empty() and @participants.is_empty() {
+    @phase = :dropped_out
+    @books = :untouched
+    return @vote(:unchanged)
+  }
+
+  @phase = :in_doubt
+  @vote(:yes)
+}
+
+fn Node.on_commit(edit self) -> List<Message> {
+  match @phase {
+    :in_doubt => @commit() + [:up(@id, :committed)]
+    :committing | :no_record => [:up(@id, :committed)]
+    :working | :polling | :dropped_out => []
+  }
+}
+
+// A system that has committed can hear "abort" too: it's the answer to an old inquiry that reached
+// its parent after the decision record was removed.
+fn Node.on_abort(edit self) -> List<Message> {
+  match @phase {
+    :working | :polling | :in_doubt => @abort()
+    :dropped_out | :committing | :no_record => []
+  }
+}
+
+fn Node.on_committed(edit self, child: SystemId) -> List<Message> {
+  if @phase is :committing {
+    @participants.swap_remove(child)
+    if @participants.is_empty() { @phase = :no_record }
+  }
+
+  []
+}
+
+fn Node.answer_inquiry(self, child: SystemId) -> List<Message> {
+  match @phase {
+    :committing => [:down(child, :outcome(:commit))]
+    :no_record => [:down(child, :outcome(:abort))]  // A missing decision record means abort.
+    :working | :polling | :dropped_out | :in_doubt => []
+  }
+}
+
+fn Node.commit(edit self) -> List<Message> {
+  @books = :ended(:commit)
+  @phase = if @participants.is_empty() { :no_record } else { :committing }
+  to_each(@participants, :outcome(:commit))
+}
+
+// An abort isn't recorded or acknowledged. A child that misses it gets the same answer by asking.
+fn Node.abort(edit self) -> List<Message> {
+  notices = to_each(@participants, :outcome(:abort)) + to_each(@awaited, :outcome(:abort))
+  @books = :ended(:abort)
+  @phase = :no_record
+  @awaited.clear()
+  @participants.clear()
+  notices
+}
+
+fn Node.vote(self, vote: Vote) -> List<Message> { [:up(@id, :vote(vote))] }
+
+fn to_each(children: Set<SystemId>, request: Request) -> List<Message> {
+  children.map(child => Message.down(child, request))
+}

@@ -1,0 +1,82 @@
+const wages = Posting { employee: "Ana", amount: "3100.00", currency: "EUR" }
+
+// System 1, with children 2 and 3, after it has been asked to prepare.
+fn polling(postings: [Posting]) -> Node {
+  var node = Node.new(1, Set.of([2, 3]), postings)
+  _ = node.on_request(:prepare)
+  node
+}
+
+// The same system, after 2 has voted yes and 3 has dropped out.
+fn in_doubt() -> Node {
+  var node = polling([wages])
+  _ = node.on_reply(2, :vote(:yes))
+  _ = node.on_reply(3, :vote(:unchanged))
+  node
+}
+
+test "a system passes prepare down, and votes only after all of its children" {
+  var node = Node.new(1, Set.of([2, 3]), [wages])
+  expect node.on_request(:prepare) == [:down(2, :prepare), :down(3, :prepare)]
+  expect node.on_reply(2, :vote(:yes)) == []
+  expect node.on_reply(2, :vote(:yes)) == []
+  expect node.retry() == [:down(3, :prepare)]
+  expect node.on_reply(3, :vote(:yes)) == [:up(1, :vote(:yes))]
+  expect node.on_request(:prepare) == [:up(1, :vote(:yes))]
+}
+
+test "an unchanged branch drops out" {
+  var node = polling([])
+  _ = node.on_reply(2, :vote(:unchanged))
+  expect node.on_reply(3, :vote(:unchanged)) == [:up(1, :vote(:unchanged))]
+  expect node.is_settled() and node.books == :untouched and node.retry() == []
+  expect node.on_request(:prepare) == [:up(1, :vote(:unchanged))]
+}
+
+test "an unchanged system stays in for a subsystem that has postings" {
+  var node = polling([])
+  _ = node.on_reply(2, :vote(:yes))
+  expect node.on_reply(3, :vote(:unchanged)) == [:up(1, :vote(:yes))]
+}
+
+test "one no aborts the branch" {
+  var node = polling([wages])
+  _ = node.on_reply(2, :vote(:yes))
+  expect node.on_reply(3, :vote(:no))
+    == [:up(1, :vote(:no)), :down(2, :outcome(:abort)), :down(3, :outcome(:abort))]
+  expect node.books == :ended(:abort)
+}
+
+test "a crash before the vote aborts, and the missing record says so" {
+  var node = polling([wages])
+  node.crash()
+  expect node.books == :ended(:abort)
+  expect node.on_request(:prepare) == [:up(1, :vote(:no))]
+  expect node.on_reply(2, :inquiry) == [:down(2, :outcome(:abort))]
+}
+
+test "a system in doubt can't give up, and presumes nothing, even after a crash" {
+  var node = in_doubt()
+  node.crash()
+  expect node.give_up() == [] and node.books == :pending
+  expect node.on_reply(2, :inquiry) == []
+  expect node.retry() == [:up(1, :inquiry)]
+}
+
+test "the decision record is kept until every participant has committed" {
+  var node = in_doubt()
+  expect node.on_request(:outcome(:commit)) == [:down(2, :outcome(:commit)), :up(1, :committed)]
+  node.crash()
+  expect node.retry() == [:down(2, :outcome(:commit))]
+  expect node.on_reply(2, :inquiry) == [:down(2, :outcome(:commit))]
+  _ = node.on_reply(2, :committed)
+  expect node.phase == :no_record
+  expect node.on_request(:outcome(:abort)) == [] and node.books == :ended(:commit)
+}
+
+test "the root commits on the last vote" {
+  var node = Node.new(root, Set.of([1]), [])
+  _ = node.on_request(:prepare)
+  expect node.on_reply(1, :vote(:yes)) == [:down(1, :outcome(:commit))]
+  expect node.books == :ended(:commit)
+}
