@@ -1,0 +1,74 @@
+// Every system of a tree, and the messages between them. It has no clock and makes no choices: its
+// caller picks each event, so it can go through every order of deliveries, losses and crashes.
+import ./messages { Message }
+import ./node { Node }
+import ./payroll { SystemId, Tree, root }
+
+// What the network does with the oldest message that's in flight.
+pub type Fate =
+  | deliver
+  | duplicate  // deliver it, and keep a copy in flight
+  | delay      // put it behind the others
+  | lose
+
+// What can happen at one system, apart from a message's arrival.
+pub type Event = retry | give_up | crash
+
+pub type Cluster {
+  pub readonly tree: Tree,
+  pub readonly nodes: List<Node>,
+  pub readonly in_flight: Deque<Message> = Deque(),
+}
+
+pub fn Cluster.new(take tree: Tree) -> Cluster {
+  var children = List.filled(tree.systems.size, Set<SystemId>())
+  for id, system in tree.systems {
+    if system.parent is some(parent) { children[parent].add(id) }
+  }
+
+  var nodes = List<Node>()
+  for id, system in tree.systems { nodes.push(Node.new(id, children[id], system.postings)) }
+  Cluster { tree, nodes }
+}
+
+// No system is waiting for anything.
+pub fn Cluster.is_settled(self) -> Bool { @nodes.all(node => node.is_settled()) }
+
+pub fn Cluster.parent_of(self, child: SystemId) -> SystemId {
+  @tree.systems[child].parent else panic("the root has no link above it")
+}
+
+// Asks the root to commit the run.
+pub fn Cluster.start(edit self) { send(edit @in_flight, @nodes[root].on_request(:prepare)) }
+
+pub fn Cluster.apply(edit self, id: SystemId, event: Event) {
+  require id < @nodes.size
+
+  match event {
+    :retry => send(edit @in_flight, @nodes[id].retry())
+    :give_up => send(edit @in_flight, @nodes[id].give_up())
+    :crash => @nodes[id].crash()
+  }
+}
+
+pub fn Cluster.move_oldest(edit self, fate: Fate) {
+  message = @in_flight.pop_front() else return
+  if fate is :duplicate | :delay { @in_flight.push_back(message) }
+  if fate is :deliver | :duplicate { @deliver(message) }
+}
+
+fn Cluster.deliver(edit self, message: Message) {
+  sent = match message {
+    :down(child, request) => @nodes[child].on_request(request)
+    :up(child, reply) => {
+      parent = @parent_of(child)
+      @nodes[parent].on_reply(child, reply)
+    }
+  }
+
+  send(edit @in_flight, sent)
+}
+
+fn send(edit in_flight: Deque<Message>, sent: [Message]) {
+  for message in sent { in_flight.push_back(message) }
+}
