@@ -1,6 +1,6 @@
 // Every system of a tree, and the messages between them. It has no clock and makes no choices: its
 // caller picks each event, so it can go through every order of deliveries, losses and crashes.
-import ./messages { Message }
+import ./messages { Decision, Message }
 import ./node { Node }
 import ./payroll { SystemId, Tree, root }
 
@@ -12,7 +12,7 @@ pub type Fate =
   | lose
 
 // What can happen at one system, apart from a message's arrival.
-pub type Event = retry | give_up | crash
+pub type Event = retry | give_up | crash | force(Decision)
 
 pub type Cluster {
   pub readonly tree: Tree,
@@ -48,6 +48,7 @@ pub fn Cluster.apply(edit self, id: SystemId, event: Event) {
     :retry => send(edit @in_flight, @nodes[id].retry())
     :give_up => send(edit @in_flight, @nodes[id].give_up())
     :crash => @nodes[id].crash()
+    :force(decision) => send(edit @in_flight, @nodes[id].force(decision))
   }
 }
 

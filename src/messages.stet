@@ -6,8 +6,14 @@ pub type Decision = commit | abort
 // `unchanged` means that nothing in the branch has postings, so it needn't hear the outcome.
 pub type Vote = yes | no | unchanged
 
+// An operator's decision, and the system at which it was made.
+pub data Override { decision: Decision, at: SystemId }
+
 // From a parent to its child.
-pub type Request = prepare | outcome(Decision)
+pub type Request =
+  | prepare
+  | outcome(Decision)
+  | forced(Override)  // to be followed, but never taken for the outcome
 
 // From a child to its parent.
 pub type Reply =

@@ -2,14 +2,14 @@
 //
 // A node sees only its own state. Each method handles one event and returns the messages to send,
 // so whatever it saves is saved before they leave. A crash in between looks like their loss.
-import ./messages { Decision, Message, Reply, Request, Vote }
+import ./messages { Decision, Message, Override, Reply, Request, Vote }
 import ./payroll { Posting, SystemId, root }
 
 pub type Phase =
   | working      // it hasn't been asked to prepare
   | polling      // it's waiting for its children's votes
   | dropped_out  // it voted `unchanged`
-  | in_doubt     // on disk: it voted `yes`, and is stuck until it hears the outcome
+  | in_doubt     // on disk: it voted `yes`, and hasn't heard the outcome
   | committing   // on disk: the decision record, kept until every participant has committed
   | no_record    // it aborted, crashed before voting, or finished committing
 
@@ -26,6 +26,8 @@ pub type Node {
   pub readonly awaited: Set<SystemId>,
   // The children that voted `yes`, and may not know the outcome. They're part of the disk's record.
   pub readonly participants: Set<SystemId> = Set(),
+  // On disk: the forced decision that the books followed in place of the outcome.
+  pub readonly override: Override? = none,
 }
 
 pub fn Node.new(id: SystemId, take children: Set<SystemId>, take postings: List<Posting>) -> Node {
@@ -35,6 +37,9 @@ pub fn Node.new(id: SystemId, take children: Set<SystemId>, take postings: List<
 // Until it votes, a system is free to abort on its own. The root's vote is the outcome.
 pub fn Node.has_voted(self) -> Bool { @phase is not (:working | :polling) }
 
+// Its postings are locked until it hears the outcome, or an operator forces one.
+pub fn Node.is_stuck(self) -> Bool { @phase is :in_doubt and @override is none }
+
 pub fn Node.is_settled(self) -> Bool { @phase is :dropped_out | :no_record }
 
 pub fn Node.on_request(edit self, request: Request) -> List<Message> {
@@ -42,6 +47,7 @@ pub fn Node.on_request(edit self, request: Request) -> List<Message> {
     :prepare => @on_prepare()
     :outcome(:commit) => @on_commit()
     :outcome(:abort) => @on_abort()
+    :forced(override) => @follow(override)
   }
 }
 
@@ -68,6 +74,11 @@ pub fn Node.give_up(edit self) -> List<Message> {
   if @has_voted() { return [] }
   refusal: List<Message> = if @phase is :polling and @id != root { @vote(:no) } else { [] }
   refusal + @abort()
+}
+
+// An operator's override. It does nothing unless the system is stuck.
+pub fn Node.force(edit self, decision: Decision) -> List<Message> {
+  @follow(Override { decision, at: @id })
 }
 
 // Loses all that isn't on disk. Postings that weren't prepared are rolled back.
@@ -147,12 +158,22 @@ fn Node.answer_inquiry(self, child: SystemId) -> List<Message> {
   match @phase {
     :committing => [:down(child, :outcome(:commit))]
     :no_record => [:down(child, :outcome(:abort))]  // A missing decision record means abort.
-    :working | :polling | :dropped_out | :in_doubt => []
+    :in_doubt => if @override is some(override) { [:down(child, :forced(override))] } else { [] }
+    :working | :polling | :dropped_out => []
   }
 }
 
+// The books end here, but the system stays in doubt. It still has to learn the outcome, both to
+// compare it with the override and to pass it on.
+fn Node.follow(edit self, override: Override) -> List<Message> {
+  if not @is_stuck() { return [] }
+  @override = override
+  @books = :ended(override.decision)
+  to_each(@participants, :forced(override))
+}
+
 fn Node.commit(edit self) -> List<Message> {
-  @books = :ended(:commit)
+  @learn(:commit)
   @phase = if @participants.is_empty() { :no_record } else { :committing }
   to_each(@participants, :outcome(:commit))
 }
@@ -160,11 +181,16 @@ fn Node.commit(edit self) -> List<Message> {
 // An abort isn't recorded or acknowledged. A child that misses it gets the same answer by asking.
 fn Node.abort(edit self) -> List<Message> {
   notices = to_each(@participants, :outcome(:abort)) + to_each(@awaited, :outcome(:abort))
-  @books = :ended(:abort)
+  @learn(:abort)
   @phase = :no_record
   @awaited.clear()
   @participants.clear()
   notices
+}
+
+// Books that were forced stay as they are, since the money has already moved.
+fn Node.learn(edit self, outcome: Decision) {
+  if @override is none { @books = :ended(outcome) }
 }
 
 fn Node.vote(self, vote: Vote) -> List<Message> { [:up(@id, :vote(vote))] }

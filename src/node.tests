@@ -80,3 +80,31 @@ test "the root commits on the last vote" {
   expect node.on_reply(1, :vote(:yes)) == [:down(1, :outcome(:commit))]
   expect node.books == :ended(:commit)
 }
+
+test "a forced system passes on the override, and still asks for the outcome" {
+  var node = in_doubt()
+  forced = Message.down(2, :forced(Override { decision: :abort, at: 1 }))
+  expect node.force(:abort) == [forced]
+  node.crash()
+  expect node.books == :ended(:abort)
+  expect node.on_reply(2, :inquiry) == [forced]
+  expect node.retry() == [:up(1, :inquiry)]
+}
+
+test "a forced system passes on the real outcome, and keeps its own books" {
+  var node = in_doubt()
+  _ = node.force(:abort)
+  expect node.on_request(:outcome(:commit)).has(:down(2, :outcome(:commit)))
+  expect node.books == :ended(:abort)
+}
+
+test "only a stuck system can be forced, and only once" {
+  var early = polling([wages]), late = in_doubt(), twice = in_doubt()
+  expect early.force(:commit) == [] and early.books == :pending
+  _ = late.on_request(:outcome(:abort))
+  expect late.force(:commit) == [] and late.books == :ended(:abort)
+  _ = twice.force(:commit)
+  expect twice.force(:abort) == []
+  expect twice.on_request(:forced(Override { decision: :abort, at: 9 })) == []
+  expect twice.books == :ended(:commit)
+}
