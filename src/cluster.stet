@@ -52,6 +52,9 @@ pub fn Cluster.apply(edit self, id: SystemId, event: Event) {
   }
 }
 
+// An operator clears the root's report about one system.
+pub fn Cluster.clear(edit self, system: SystemId) { @nodes[root].clear(system) }
+
 pub fn Cluster.move_oldest(edit self, fate: Fate) {
   message = @in_flight.pop_front() else return
   if fate is :duplicate | :delay { @in_flight.push_back(message) }

@@ -77,3 +77,42 @@ test "with no faults, a run commits without a retry" (seed: u32) {
   while not cluster.in_flight.is_empty() { cluster.move_oldest(:deliver) }
   expect cluster.is_settled() and cluster.nodes[root].books == :ended(:commit)
 }
+
+test "once contact returns, the root lists exactly the books that ended the wrong way" (seed: u32) {
+  var rng = random.new(seed), wrong_outcomes = Set<node.Books>()
+  for _ in 0..300 {
+    var cluster = Cluster.new(random_tree(edit rng))
+    var forced = Map<SystemId, Decision>(), cleared = Set<SystemId>()
+    cluster.start()
+    for _ in 0..rng.below(300) {
+      cluster.take_random_step(edit rng)
+      id = rng.below(cluster.nodes.size)
+      if cluster.nodes[id].is_stuck() and rng.chance(0.1) {
+        forced[id] = if rng.chance(0.5) { :commit } else { :abort }
+        cluster.apply(id, :force(forced[id]))
+      }
+
+      if cluster.nodes[root].open_reports.has(id) and rng.chance(0.05) {
+        cluster.clear(id)
+        cleared.add(id)
+      }
+    }
+
+    cluster.restore_contact()
+    expect cluster.is_settled() and not cluster.has_ended(:pending)
+    head = cluster.nodes[root]
+    for id, node in cluster.nodes {
+      is_wrong = node.books != head.books and node.books != :untouched
+      expect head.reports.has(id) == is_wrong
+      expect head.open_reports.has(id) == (is_wrong and not cleared.has(id))
+      if forced.get(id) is some(decision) { expect node.books == :ended(decision) }
+      report = head.reports.get(id) else continue
+      expect report.postings.value == cluster.tree.systems[id].postings
+      expect node.books == :ended(report.override.decision)
+      expect forced.get(report.override.at) == report.override.decision
+      wrong_outcomes.add(node.books)
+    }
+  }
+
+  expect wrong_outcomes.size == 2  // Overrides were wrong in both directions.
+}

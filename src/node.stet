@@ -2,7 +2,7 @@
 //
 // A node sees only its own state. Each method handles one event and returns the messages to send,
 // so whatever it saves is saved before they leave. A crash in between looks like their loss.
-import ./messages { Decision, Message, Override, Reply, Request, Vote }
+import ./messages { Decision, Message, Override, Reply, Report, Request, Vote }
 import ./payroll { Posting, SystemId, root }
 
 pub type Phase =
@@ -28,6 +28,12 @@ pub type Node {
   pub readonly participants: Set<SystemId> = Set(),
   // On disk: the forced decision that the books followed in place of the outcome.
   pub readonly override: Override? = none,
+  // On disk: every report from this branch that has got this far, by the system that it's about.
+  // They have their own messages and receipts, because nobody acknowledges an abort.
+  pub readonly reports: Map<SystemId, Report> = Map(),
+  // On disk: the reports that the parent has yet to confirm, or at the root, that nobody has
+  // cleared. A closed report stays in `reports`, so that a late copy can't open it again.
+  pub readonly open_reports: Set<SystemId> = Set(),
 }
 
 pub fn Node.new(id: SystemId, take children: Set<SystemId>, take postings: List<Posting>) -> Node {
@@ -40,7 +46,10 @@ pub fn Node.has_voted(self) -> Bool { @phase is not (:working | :polling) }
 // Its postings are locked until it hears the outcome, or an operator forces one.
 pub fn Node.is_stuck(self) -> Bool { @phase is :in_doubt and @override is none }
 
-pub fn Node.is_settled(self) -> Bool { @phase is :dropped_out | :no_record }
+// It has nothing left to ask or to tell another system.
+pub fn Node.is_settled(self) -> Bool {
+  @phase is (:dropped_out | :no_record) and (@id == root or @open_reports.is_empty())
+}
 
 pub fn Node.on_request(edit self, request: Request) -> List<Message> {
   match request {
@@ -48,6 +57,7 @@ pub fn Node.on_request(edit self, request: Request) -> List<Message> {
     :outcome(:commit) => @on_commit()
     :outcome(:abort) => @on_abort()
     :forced(override) => @follow(override)
+    :receipt(system) => @on_receipt(system)
   }
 }
 
@@ -56,17 +66,21 @@ pub fn Node.on_reply(edit self, child: SystemId, reply: Reply) -> List<Message> 
     :vote(vote) => @on_vote(child, vote)
     :inquiry => @answer_inquiry(child)
     :committed => @on_committed(child)
+    :report(report) => @keep(report) + [:down(child, :receipt(report.system))]
   }
 }
 
 // Sends again whatever hasn't been answered. A timer calls this.
 pub fn Node.retry(self) -> List<Message> {
-  match @phase {
+  unanswered: List<Message> = match @phase {
     :polling => to_each(@awaited, :prepare)
     :in_doubt => [:up(@id, :inquiry)]
     :committing => to_each(@participants, :outcome(:commit))
     :working | :dropped_out | :no_record => []
   }
+
+  if @id == root { return unanswered }
+  unanswered + @open_reports.map(system => Message.up(@id, :report(@reports[system])))
 }
 
 // Aborts if it's still free to, because it rejects the run or has waited too long.
@@ -79,6 +93,11 @@ pub fn Node.give_up(edit self) -> List<Message> {
 // An operator's override. It does nothing unless the system is stuck.
 pub fn Node.force(edit self, decision: Decision) -> List<Message> {
   @follow(Override { decision, at: @id })
+}
+
+// An operator clears the report about one system. Only the root's reports can be cleared.
+pub fn Node.clear(edit self, system: SystemId) {
+  if @id == root { @open_reports.swap_remove(system) }
 }
 
 // Loses all that isn't on disk. Postings that weren't prepared are rolled back.
@@ -154,6 +173,11 @@ fn Node.on_committed(edit self, child: SystemId) -> List<Message> {
   []
 }
 
+fn Node.on_receipt(edit self, system: SystemId) -> List<Message> {
+  if @id != root { @open_reports.swap_remove(system) }
+  []
+}
+
 fn Node.answer_inquiry(self, child: SystemId) -> List<Message> {
   match @phase {
     :committing => [:down(child, :outcome(:commit))]
@@ -173,24 +197,38 @@ fn Node.follow(edit self, override: Override) -> List<Message> {
 }
 
 fn Node.commit(edit self) -> List<Message> {
-  @learn(:commit)
+  report = @learn(:commit)
   @phase = if @participants.is_empty() { :no_record } else { :committing }
-  to_each(@participants, :outcome(:commit))
+  to_each(@participants, :outcome(:commit)) + report
 }
 
 // An abort isn't recorded or acknowledged. A child that misses it gets the same answer by asking.
 fn Node.abort(edit self) -> List<Message> {
   notices = to_each(@participants, :outcome(:abort)) + to_each(@awaited, :outcome(:abort))
-  @learn(:abort)
+  report = @learn(:abort)
   @phase = :no_record
   @awaited.clear()
   @participants.clear()
-  notices
+  notices + report
 }
 
 // Books that were forced stay as they are, since the money has already moved.
-fn Node.learn(edit self, outcome: Decision) {
-  if @override is none { @books = :ended(outcome) }
+fn Node.learn(edit self, outcome: Decision) -> List<Message> {
+  override = @override else {
+    @books = :ended(outcome)
+    return []
+  }
+
+  if override.decision == outcome { return [] }
+  @keep(Report { system: @id, override, postings: @postings })
+}
+
+// Saves a report that's new, and sends it on up.
+fn Node.keep(edit self, report: Report) -> List<Message> {
+  if @reports.has(report.system) { return [] }
+  @reports[report.system] = report
+  @open_reports.add(report.system)
+  if @id == root { [] } else { [:up(@id, :report(report))] }
 }
 
 fn Node.vote(self, vote: Vote) -> List<Message> { [:up(@id, :vote(vote))] }

@@ -108,3 +108,43 @@ test "only a stuck system can be forced, and only once" {
   expect twice.on_request(:forced(Override { decision: :abort, at: 9 })) == []
   expect twice.books == :ended(:commit)
 }
+
+fn report_about(system: SystemId, decision: Decision) -> Report {
+  Report { system, override: Override { decision, at: 1 }, postings: Frozen.of([wages]) }
+}
+
+test "a wrong override is reported until the parent confirms it, and a right one isn't" {
+  (forced, outcome) = (each(Decision.all), each(Decision.all))
+  var node = in_doubt()
+  _ = node.force(forced)
+  report = Message.up(1, :report(report_about(1, forced)))
+  expect node.on_request(:outcome(outcome)).has(report) == (forced != outcome)
+  _ = node.on_reply(2, :committed)
+  node.crash()
+  node.clear(1)
+  expect node.retry() == if forced != outcome { [report] } else { [] }
+  _ = node.on_request(:receipt(1))
+  expect node.is_settled() and node.retry() == []
+}
+
+test "a system that has no record of the run still carries a report up" {
+  var node = polling([])
+  node.crash()
+  report = report_about(2, :commit)
+  expect node.on_reply(2, :report(report)) == [:up(1, :report(report)), :down(2, :receipt(2))]
+  expect node.on_reply(2, :report(report)) == [:down(2, :receipt(2))]
+  expect not node.is_settled()
+}
+
+test "the root keeps a report until it's cleared, and a late copy doesn't bring it back" {
+  var node = Node.new(root, Set.of([1]), [])
+  node.clear(1)  // Clearing ahead of time mustn't swallow the report.
+  _ = node.on_reply(1, :report(report_about(1, :commit)))
+  _ = node.on_reply(1, :report(report_about(2, :commit)))
+  node.crash()
+  expect node.open_reports == Set.of([1, 2])
+  node.clear(1)
+  node.crash()
+  expect node.on_reply(1, :report(report_about(1, :commit))) == [:down(1, :receipt(1))]
+  expect node.open_reports == Set.of([2])
+}
