@@ -1,0 +1,153 @@
+// Reads a scenario: a tree of systems with their postings, and then what happens to them.
+// README.md describes the format.
+import ./messages { Decision }
+import ./payroll { Posting, SystemId, Tree, root }
+
+// Something that's done to one system, or to the link above it.
+pub type Action = cut | reconnect | crash | restart | reject | clear | force(Decision)
+
+pub type Step =
+  | act(SystemId, Action)
+  | wait(ticks: Size)
+  | wait_for(SystemId)  // until it has voted
+  | recover
+  | report
+
+pub data Scenario { tree: Tree, steps: List<Step> }
+
+pub data Mistake { line_number: Int, problem: Text }
+
+type Problem { text: Text }
+
+type Parser { tree: Tree? = none, ids: Map<Text, SystemId> = Map(), steps: List<Step> = [] }
+
+// How each kind of line is written, by its first word.
+const usages: Map<Text, Text> = Map.of_pairs([
+  ("system", "system NAME, or system NAME under PARENT"),
+  ("post", "post SYSTEM AMOUNT CURRENCY EMPLOYEE"),
+  ("wait", "wait TICKS, or wait for SYSTEM"),
+  ("cut", "cut SYSTEM"),
+  ("reconnect", "reconnect SYSTEM"),
+  ("crash", "crash SYSTEM"),
+  ("restart", "restart SYSTEM"),
+  ("reject", "reject SYSTEM"),
+  ("clear", "clear SYSTEM"),
+  ("force", "force SYSTEM commit, or force SYSTEM abort"),
+  ("recover", "recover"),
+  ("report", "report"),
+])
+
+pub fn parse(text: Str) -> Scenario {
+  var parser = Parser {}
+  for index, line in text.trim_prefix("\u{feff}").lines() {
+    if line.is_blank() or line.trim().starts_with("#") { continue }
+    parser.read_line(line.words().list()) catch problem {
+      fail Mistake { line_number: index + 1, problem: problem.text }
+    }
+  }
+
+  Parser { tree: some(tree), steps, .. } = take parser
+    else fail Mistake { line_number: 1, problem: "a scenario needs at least one system" }
+
+  Scenario { tree, steps }
+}
+
+fn Parser.read_line(edit self, words: [Str]) {
+  match words {
+    ["system", name] => @add_root(name)
+    ["system", name, "under", parent] => @add_subsystem(name, @find(parent))
+    ["post", system, amount, currency, _, ..] => {
+      @add_posting(@find(system), parse_posting(amount, currency, words[4..].join(" ")))
+    }
+    else => @steps.push(@parse_step(words))
+  }
+}
+
+fn Parser.parse_step(self, words: [Str]) -> Step {
+  match words {
+    ["wait", "for", system] => :wait_for(@find(system))
+    ["wait", ticks] => :wait(parse_ticks(ticks))
+    ["cut", system] => :act(@find_link(system), :cut)
+    ["reconnect", system] => :act(@find_link(system), :reconnect)
+    ["crash", system] => :act(@find(system), :crash)
+    ["restart", system] => :act(@find(system), :restart)
+    ["reject", system] => :act(@find(system), :reject)
+    ["clear", system] => :act(@find(system), :clear)
+    ["force", system, "commit"] => :act(@find(system), :force(:commit))
+    ["force", system, "abort"] => :act(@find(system), :force(:abort))
+    ["recover"] => :recover
+    ["report"] => :report
+    else => {
+      usage = usages.get(words[0]) else {
+        refuse("'{words[0]}' isn't one of: {usages.keys().join(", ")}")
+      }
+
+      refuse("expected {usage}")
+    }
+  }
+}
+
+fn Parser.add_root(edit self, name: Str) {
+  if @tree is not none {
+    refuse("there's already a root, so write: system {name} under PARENT")
+  }
+
+  @tree = Tree.new(name)
+  @ids[name] = root
+}
+
+fn Parser.add_subsystem(edit self, name: Str, parent: SystemId) {
+  @refuse_after_steps()
+  if @ids.has(name) { refuse("there's already a system called '{name}'") }
+  edit tree = @tree else panic("the parent was found")
+  @ids[name] = tree.add_system(name, parent)
+}
+
+fn Parser.add_posting(edit self, system: SystemId, take posting: Posting) {
+  @refuse_after_steps()
+  edit tree = @tree else panic("the system was found")
+  tree.add_posting(system, posting)
+}
+
+fn Parser.refuse_after_steps(self) {
+  if not @steps.is_empty() {
+    refuse("systems and postings have to come before the first step")
+  }
+}
+
+fn Parser.find(self, name: Str) -> SystemId {
+  @ids.get(name) else refuse("no system called '{name}' is declared above this line")
+}
+
+fn Parser.find_link(self, name: Str) -> SystemId {
+  id = @find(name)
+  if id == root {
+    refuse("'{name}' is the root, which has no link to a parent")
+  }
+
+  id
+}
+
+fn parse_posting(amount: Str, currency: Str, take employee: Text) -> Posting {
+  (whole, fraction) = amount.trim_prefix("-").cut('.')
+  if not is_digits(whole) or (fraction is some(digits) and not is_digits(digits)) {
+    refuse("'{amount}' isn't an amount, such as 3100.50")
+  }
+
+  if currency.size != 3 or not currency.bytes.all(letter => letter is 'A'..='Z') {
+    refuse("'{currency}' isn't a currency code, such as EUR")
+  }
+
+  Posting { employee, amount, currency }
+}
+
+fn parse_ticks(word: Str) -> Size {
+  if word.to_int() is some(number) and Size.of(number) is some(ticks) { return ticks }
+  refuse("'{word}' isn't a number of ticks")
+}
+
+fn is_digits(text: Str) -> Bool {
+  not text.is_empty() and text.bytes.all(byte => byte.is_digit())
+}
+
+fn refuse(take text: Text) -> never { fail Problem { text } }

@@ -1,0 +1,52 @@
+const sample = """
+  # Two systems.
+  system hq
+  system france under hq
+
+  post france -12.50 EUR Amélie  Roux #4711
+  wait for france
+  cut france
+  force france abort
+  wait 3
+  recover
+  """
+
+test "a scenario gives a tree and its steps" {
+  scenario = parse(each(sample, "\u{feff}" + sample.replace("\n", "\r\n")))
+  expect scenario.tree.systems.map(system => system.parent) == [none, 0]
+  expect scenario.tree.systems[1].postings
+    == [Posting { employee: "Amélie Roux #4711", amount: "-12.50", currency: "EUR" }]
+  expect scenario.steps
+    == [:wait_for(1), :act(1, :cut), :act(1, :force(:abort)), :wait(3), :recover]
+}
+
+// What's wrong with these lines, after one that declares the root.
+fn mistake_in(lines: Str) -> Text {
+  _ = parse("system hq\n{lines}") catch e { return "{e.line_number}: {e.problem}" }
+  "nothing"
+}
+
+test "each mistake is named, with its line" {
+  expect parse("# empty") fails Mistake { line_number: 1, .. }
+  expect mistake_in("system b") == "2: there's already a root, so write: system b under PARENT"
+  expect mistake_in("system hq under hq") == "2: there's already a system called 'hq'"
+  expect mistake_in("system b under b") == "2: no system called 'b' is declared above this line"
+  expect mistake_in("post hq 1,5 EUR Ana") == "2: '1,5' isn't an amount, such as 3100.50"
+  expect mistake_in("post hq --1 EUR Ana") == "2: '--1' isn't an amount, such as 3100.50"
+  expect mistake_in("post hq 1. EUR Ana") == "2: '1.' isn't an amount, such as 3100.50"
+  expect mistake_in("post hq 1 Ana Roux") == "2: 'Ana' isn't a currency code, such as EUR"
+  expect mistake_in("post hq 1 EUR") == "2: expected post SYSTEM AMOUNT CURRENCY EMPLOYEE"
+  expect mistake_in("wait 1\n\npost hq 1 EUR Ana")
+    == "4: systems and postings have to come before the first step"
+  expect mistake_in("wait -1") == "2: '-1' isn't a number of ticks"
+  expect mistake_in("cut hq") == "2: 'hq' is the root, which has no link to a parent"
+  expect mistake_in("force hq on") == "2: expected force SYSTEM commit, or force SYSTEM abort"
+  expect mistake_in("frob").starts_with("2: 'frob' isn't one of: system, post, wait")
+}
+
+test "damaged text is read or refused, and never panics" (position: u16, new_byte: u8?) {
+  var input = copy sample.bytes
+  index = Int(position) % input.size
+  if new_byte is some(byte) { input[index] = byte } else { input.truncate(index) }
+  _ = parse(input.utf8_lossy()) catch _ { return }
+}
