@@ -1,6 +1,6 @@
 // Every system of a tree, and the messages between them. It has no clock and makes no choices: its
 // caller picks each event, so it can go through every order of deliveries, losses and crashes.
-import ./messages { Decision, Message }
+import ./messages { Decision, Message, Report }
 import ./node { Node }
 import ./payroll { SystemId, Tree, root }
 
@@ -33,6 +33,14 @@ pub fn Cluster.new(take tree: Tree) -> Cluster {
 
 // No system is waiting for anything.
 pub fn Cluster.is_settled(self) -> Bool { @nodes.all(node => node.is_settled()) }
+
+// The reports that have reached the root, and that nobody has cleared.
+pub fn Cluster.open_reports(self) -> List<Report> {
+  head = @nodes[root]
+  head.open_reports.map(system => head.reports[system])
+}
+
+pub fn Cluster.name_of(self, id: SystemId) -> Str { @tree.systems[id].name }
 
 pub fn Cluster.parent_of(self, child: SystemId) -> SystemId {
   @tree.systems[child].parent else panic("the root has no link above it")

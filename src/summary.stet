@@ -1,0 +1,98 @@
+// Describes where a run stands. The table of systems is the simulator's view of all of them, but
+// the repairs come only from the reports that have reached the root.
+import unicode
+import ./cluster { Cluster }
+import ./messages { Decision, Report }
+import ./node { Node }
+import ./payroll { root }
+
+pub fn lines(cluster: Cluster) -> List<Text> {
+  var lines = system_lines(cluster)
+  reports = cluster.open_reports().sorted_by(report => (report.override.at, report.system))
+  for same_override in reports.chunks_by(report => report.override.at) {
+    lines.push("")
+    lines.append(repair_lines(cluster, same_override))
+  }
+
+  lines.push("")
+  lines.push(verdict(cluster, reports))
+  lines
+}
+
+// Where one system stands, in a few words.
+pub fn state_of(cluster: Cluster, node: Node) -> Text {
+  state: Str = match node.books {
+    :ended(decision) => past_tense(decision)
+    :untouched => "dropped out"
+    :pending => if node.is_stuck() { "stuck" } else { "yet to vote" }
+  }
+
+  override = node.override else return state
+  "{state}, as forced at {cluster.name_of(override.at)}"
+}
+
+table past_tense(decision: Decision) -> Str {
+  :commit => "committed"
+  :abort  => "aborted"
+}
+
+table remedy(forced: Decision) -> Str {
+  :commit => "but the run aborted. Reverse these postings:"
+  :abort  => "but the run committed. Make these postings:"
+}
+
+fn system_lines(cluster: Cluster) -> List<Text> {
+  outcome = if cluster.nodes[root].books is :ended(decision) {
+    past_tense(decision)
+  } else {
+    "undecided"
+  }
+
+  rows: List<List<Text>> = cluster.nodes.map(node => {
+    [cluster.name_of(node.id), state_of(cluster, node), unfinished_business(node)]
+  })
+
+  var lines: List<Text> = ["Outcome: {outcome}"]
+  lines + indented_table(rows, [])
+}
+
+fn unfinished_business(node: Node) -> Str {
+  match node.phase {
+    :working => "(waiting to be asked)"
+    :polling => "(waiting for votes)"
+    :in_doubt => "(waiting for the outcome)"
+    :committing => "(passing the outcome down)"
+    :dropped_out | :no_record => if node.is_settled() { "" } else { "(passing a report up)" }
+  }
+}
+
+// The reports that one override caused.
+fn repair_lines(cluster: Cluster, reports: [Report]) -> List<Text> {
+  var rows = List<List<Text>>()
+  for report in reports {
+    name = cluster.name_of(report.system)
+    if report.postings.value.is_empty() { rows.push([name, "(no postings of its own)"]) }
+    for posting in report.postings.value {
+      rows.push([name, posting.employee, posting.amount, posting.currency])
+    }
+  }
+
+  override = reports[0].override
+  at = cluster.name_of(override.at)
+  var lines: List<Text> = [
+    "An operator forced {override.decision} at {at}, {remedy(override.decision)}",
+  ]
+  lines + indented_table(rows, [:left, :left, :right])
+}
+
+fn verdict(cluster: Cluster, reports: [Report]) -> Text {
+  postings = reports.sum(report => report.postings.value.size)
+  cleared = cluster.nodes[root].reports.size - reports.size
+  counts = "Postings to repair: {postings}. Open reports: {reports.size}. Cleared: {cleared}."
+  if cluster.is_settled() { return counts }
+  "{counts} The run hasn't settled, so more may come."
+}
+
+fn indented_table(rows: [List<Text>], alignments: [unicode.Align]) -> List<Text> {
+  unicode.format_table(rows, alignments).lines().map(line => "  {line.trim_end()}")
+}
