@@ -1,0 +1,156 @@
+// Plays a scenario on a cluster. It adds what the rules know nothing about: a clock, links that are
+// cut and systems that are down. A message takes one tick to cross a link.
+import ./cluster { Cluster, Fate }
+import ./messages { Message }
+import ./payroll { SystemId, Tree, root }
+import ./scenario { Action, Scenario, Step }
+import ./summary
+
+const ticks_between_retries = 5
+
+// How long systems wait for votes, on top of a round trip to the deepest one.
+const spare_voting_ticks = 60
+
+pub type Simulation {
+  pub readonly cluster: Cluster,
+  pub readonly transcript: List<Text> = [],
+  is_after_report: Bool = false,  // a blank line has to follow
+  now: Int = 0,
+  voting_deadline: Int,
+  down: Set<SystemId> = Set(),
+  cut_off: Set<SystemId> = Set(),  // the children whose link to their parent is cut
+}
+
+pub fn play(scenario: Scenario) -> Simulation {
+  var simulation = Simulation {
+    cluster: Cluster.new(scenario.tree),
+    voting_deadline: 2 * height_of(scenario.tree) + spare_voting_ticks,
+  }
+
+  for step in scenario.steps { simulation.take_step(step) }
+  if scenario.steps.last() != Step.report { simulation.report() }
+  simulation
+}
+
+fn height_of(tree: Tree) -> Int {
+  var depths = List<Int>()
+  for system in tree.systems {
+    depths.push(if system.parent is some(parent) { depths[parent] + 1 } else { 0 })
+  }
+
+  depths.max() else panic("a tree has a root")
+}
+
+fn Simulation.take_step(edit self, step: Step) {
+  match step {
+    :act(id, action) => @act(id, action)
+    :wait(ticks) => for _ in 0..ticks { @tick() }
+    // This ends by the voting deadline, when every system that hasn't voted aborts.
+    :wait_for(id) => while not @cluster.nodes[id].has_voted() { @tick() }
+    :recover => @recover()
+    :report => @report()
+  }
+}
+
+fn Simulation.act(edit self, id: SystemId, action: Action) {
+  name = @cluster.name_of(id)
+  if @obstacle(id, action) is some(reason) {
+    verb = if action is :force(_) { "force" } else { "{action}" }
+    @log("'{verb} {name}' does nothing: {reason}")
+    return
+  }
+
+  @log(describe(action, name))
+  match action {
+    :cut => @cut_off.add(id)
+    :reconnect => @cut_off.swap_remove(id)
+    :crash => {
+      @down.add(id)
+      @cluster.apply(id, :crash)
+    }
+    :restart => @down.swap_remove(id)
+    :reject => @cluster.apply(id, :give_up)
+    :force(decision) => @cluster.apply(id, :force(decision))
+    :clear => @cluster.clear(id)
+  }
+}
+
+// Why an action can't be taken now, if it can't.
+fn Simulation.obstacle(self, id: SystemId, action: Action) -> Text? {
+  node = @cluster.nodes[id]
+  match action {
+    :cut if @cut_off.has(id) => "its link is already cut"
+    :reconnect if not @cut_off.has(id) => "its link isn't cut"
+    :restart if not @down.has(id) => "it isn't down"
+    :crash | :reject | :force(_) if @down.has(id) => "it's down"
+    :reject if node.has_voted() => "it has already voted"
+    :force(_) if not node.is_stuck() => "it isn't stuck ({summary.state_of(@cluster, node)})"
+    :clear if @down.has(root) => "the root is down"
+    :clear if not @cluster.nodes[root].open_reports.has(id) => "the root has no open report on it"
+    else => none
+  }
+}
+
+fn describe(action: Action, name: Str) -> Text {
+  match action {
+    :cut => "{name} is cut off from its parent"
+    :reconnect => "{name} is reconnected"
+    :crash => "{name} crashes"
+    :restart => "{name} restarts"
+    :reject => "{name} rejects the run"
+    :force(decision) => "an operator forces {decision} at {name}"
+    :clear => "an operator clears the report on {name}"
+  }
+}
+
+fn Simulation.recover(edit self) {
+  @log("contact returns everywhere")
+  @down.clear()
+  @cut_off.clear()
+  while not @cluster.is_settled() { @tick() }
+  @log("the run has settled")
+}
+
+fn Simulation.tick(edit self) {
+  @now += 1
+  for _ in 0..@cluster.in_flight.size {
+    message = @cluster.in_flight.first() else panic("each move takes only one message")
+    @cluster.move_oldest(@fate_of(message))
+  }
+
+  if @now == 1 { @cluster.start() }
+  if @now == @voting_deadline { @end_voting() }
+  if @now % ticks_between_retries == 0 {
+    for id in 0..@cluster.nodes.size {
+      if not @down.has(id) { @cluster.apply(id, :retry) }
+    }
+  }
+}
+
+fn Simulation.fate_of(self, message: Message) -> Fate {
+  (child, receiver) = match message {
+    :down(child, _) => (child, child)
+    :up(child, _) => (child, @cluster.parent_of(child))
+  }
+
+  if @cut_off.has(child) or @down.has(receiver) { :lose } else { :deliver }
+}
+
+fn Simulation.end_voting(edit self) {
+  for id in 0..@cluster.nodes.size {
+    if @cluster.nodes[id].has_voted() { continue }
+    @log("{@cluster.name_of(id)} times out and aborts")
+    @cluster.apply(id, :give_up)
+  }
+}
+
+fn Simulation.report(edit self) {
+  if not @transcript.is_empty() { @transcript.push("") }
+  @transcript.append(summary.lines(@cluster))
+  @is_after_report = true
+}
+
+fn Simulation.log(edit self, event: Str) {
+  if replace(edit @is_after_report, false) { @transcript.push("") }
+  @transcript.push("tick {@now}: {event}")
+}
