@@ -1,4 +1,4 @@
-// forced-commit [FILE]
+// forced-commit [--seed N] [FILE]
 //
 // Plays a scenario, and prints what happened and which postings need repair.
 import cli
@@ -12,6 +12,7 @@ import ./simulation
 // Simulates a payroll run over a tree of systems, and lists the postings that need repair.
 data Options {
   file: cli.FileOrDash?,  // the scenario, or else it's read from standard input
+  seed: Int = 1,          // chooses the random faults
 }
 
 Options is cli.Cli { file as "FILE" }
@@ -37,7 +38,7 @@ fn main() -> u8 {
   input = io.reader_or_stdin(options.file?.path()).read_all() catch e { return refuse("{e}") }
   text = input.utf8() else return refuse("the scenario isn't UTF-8")
   parsed = scenario.parse(text) catch e { return refuse("line {e.line_number}: {e.problem}") }
-  played = simulation.play(parsed)
+  played = simulation.play(parsed, options.seed)
   for line in played.transcript { Console.print(printf.replace_control_chars(line)) }
   exit_for(played.cluster).code
 }

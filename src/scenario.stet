@@ -6,10 +6,17 @@ import ./payroll { Posting, SystemId, Tree, root }
 // Something that's done to one system, or to the link above it.
 pub type Action = cut | reconnect | crash | restart | reject | clear | force(Decision)
 
+pub type Percent = Int where 0 <= it <= 100
+
+// What may happen to a message on a link that's up.
+pub type Fault = lose | delay | duplicate
+
 pub type Step =
   | act(SystemId, Action)
   | wait(ticks: Size)
   | wait_for(SystemId)  // until it has voted
+  | set_fault(Fault, Percent)
+  | storm(ticks: Size)  // random crashes, cuts and overrides
   | recover
   | report
 
@@ -33,6 +40,10 @@ const usages: Map<Text, Text> = Map.of_pairs([
   ("reject", "reject SYSTEM"),
   ("clear", "clear SYSTEM"),
   ("force", "force SYSTEM commit, or force SYSTEM abort"),
+  ("lose", "lose PERCENT%"),
+  ("delay", "delay PERCENT%"),
+  ("duplicate", "duplicate PERCENT%"),
+  ("storm", "storm TICKS"),
   ("recover", "recover"),
   ("report", "report"),
 ])
@@ -75,6 +86,10 @@ fn Parser.parse_step(self, words: [Str]) -> Step {
     ["clear", system] => :act(@find(system), :clear)
     ["force", system, "commit"] => :act(@find(system), :force(:commit))
     ["force", system, "abort"] => :act(@find(system), :force(:abort))
+    ["lose", share] => :set_fault(:lose, parse_percent(share))
+    ["delay", share] => :set_fault(:delay, parse_percent(share))
+    ["duplicate", share] => :set_fault(:duplicate, parse_percent(share))
+    ["storm", ticks] => :storm(parse_ticks(ticks))
     ["recover"] => :recover
     ["report"] => :report
     else => {
@@ -144,6 +159,14 @@ fn parse_posting(amount: Str, currency: Str, take employee: Text) -> Posting {
 fn parse_ticks(word: Str) -> Size {
   if word.to_int() is some(number) and Size.of(number) is some(ticks) { return ticks }
   refuse("'{word}' isn't a number of ticks")
+}
+
+fn parse_percent(word: Str) -> Percent {
+  if word.strip_suffix("%")?.to_int() is some(number) and Percent.of(number) is some(percent) {
+    return percent
+  }
+
+  refuse("'{word}' isn't a share from 0% to 100%")
 }
 
 fn is_digits(text: Str) -> Bool {

@@ -39,6 +39,7 @@ test "each mistake is named, with its line" {
   expect mistake_in("wait 1\n\npost hq 1 EUR Ana")
     == "4: systems and postings have to come before the first step"
   expect mistake_in("wait -1") == "2: '-1' isn't a number of ticks"
+  expect mistake_in("lose 101%") == "2: '101%' isn't a share from 0% to 100%"
   expect mistake_in("cut hq") == "2: 'hq' is the root, which has no link to a parent"
   expect mistake_in("force hq on") == "2: expected force SYSTEM commit, or force SYSTEM abort"
   expect mistake_in("frob").starts_with("2: 'frob' isn't one of: system, post, wait")

@@ -1,9 +1,10 @@
 // Plays a scenario on a cluster. It adds what the rules know nothing about: a clock, links that are
 // cut and systems that are down. A message takes one tick to cross a link.
+import random
 import ./cluster { Cluster, Fate }
 import ./messages { Message }
 import ./payroll { SystemId, Tree, root }
-import ./scenario { Action, Scenario, Step }
+import ./scenario { Action, Fault, Percent, Scenario, Step }
 import ./summary
 
 const ticks_between_retries = 5
@@ -19,12 +20,16 @@ pub type Simulation {
   voting_deadline: Int,
   down: Set<SystemId> = Set(),
   cut_off: Set<SystemId> = Set(),  // the children whose link to their parent is cut
+  faults: Map<Fault, Percent> = Map(),
+  rng: random.Rng,
 }
 
-pub fn play(scenario: Scenario) -> Simulation {
+// The same scenario and seed always play out the same way.
+pub fn play(scenario: Scenario, seed: Int) -> Simulation {
   var simulation = Simulation {
     cluster: Cluster.new(scenario.tree),
     voting_deadline: 2 * height_of(scenario.tree) + spare_voting_ticks,
+    rng: random.new(seed),
   }
 
   for step in scenario.steps { simulation.take_step(step) }
@@ -47,6 +52,14 @@ fn Simulation.take_step(edit self, step: Step) {
     :wait(ticks) => for _ in 0..ticks { @tick() }
     // This ends by the voting deadline, when every system that hasn't voted aborts.
     :wait_for(id) => while not @cluster.nodes[id].has_voted() { @tick() }
+    :set_fault(fault, percent) => {
+      @log("the network will {fault} {percent}% of messages")
+      @faults[fault] = percent
+    }
+    :storm(ticks) => for _ in 0..ticks {
+      @tick()
+      @disturb()
+    }
     :recover => @recover()
     :report => @report()
   }
@@ -103,10 +116,31 @@ fn describe(action: Action, name: Str) -> Text {
   }
 }
 
+// Now and then takes a random action on each system. Outages are short, and crashes mostly hit
+// systems that have voted, since otherwise nearly every run would abort before anything was stuck.
+fn Simulation.disturb(edit self) {
+  for id in 0..@cluster.nodes.size {
+    has_voted = @cluster.nodes[id].has_voted()
+    action: Action = match @rng.below(200) {
+      0..=9 => :force(:commit)
+      10..=19 => :force(:abort)
+      20..=23 if id != root => :cut
+      24..=27 if has_voted => :crash
+      28 => :crash
+      29..=58 => :reconnect
+      59..=88 => :restart
+      else => continue
+    }
+
+    if @obstacle(id, action) is none { @act(id, action) }
+  }
+}
+
 fn Simulation.recover(edit self) {
   @log("contact returns everywhere")
   @down.clear()
   @cut_off.clear()
+  @faults.clear()
   while not @cluster.is_settled() { @tick() }
   @log("the run has settled")
 }
@@ -115,7 +149,8 @@ fn Simulation.tick(edit self) {
   @now += 1
   for _ in 0..@cluster.in_flight.size {
     message = @cluster.in_flight.first() else panic("each move takes only one message")
-    @cluster.move_oldest(@fate_of(message))
+    fate = @choose_fate(message)
+    @cluster.move_oldest(fate)
   }
 
   if @now == 1 { @cluster.start() }
@@ -127,13 +162,20 @@ fn Simulation.tick(edit self) {
   }
 }
 
-fn Simulation.fate_of(self, message: Message) -> Fate {
+fn Simulation.choose_fate(edit self, message: Message) -> Fate {
   (child, receiver) = match message {
     :down(child, _) => (child, child)
     :up(child, _) => (child, @cluster.parent_of(child))
   }
 
-  if @cut_off.has(child) or @down.has(receiver) { :lose } else { :deliver }
+  if @strikes(:delay) { return :delay }
+  if @cut_off.has(child) or @down.has(receiver) or @strikes(:lose) { return :lose }
+  if @strikes(:duplicate) { :duplicate } else { :deliver }
+}
+
+fn Simulation.strikes(edit self, fault: Fault) -> Bool {
+  percent = @faults.get(fault) else return false
+  @rng.below(100) < percent
 }
 
 fn Simulation.end_voting(edit self) {

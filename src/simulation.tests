@@ -1,0 +1,50 @@
+const storm: [u8] = embed "../examples/storm.txt"
+
+fn play_text(text: Str, seed: Int) -> Simulation { play(scenario.parse(text), seed) }
+
+// The words of each posting that the transcript lists for repair.
+fn listed(played: Simulation) -> List<Text> {
+  played.transcript
+    .filter(line => line.ends_with(" EUR"))
+    .map(line => line.words().list().join(" "))
+}
+
+test "after a storm, the postings that are printed are those that ended the wrong way" (seed: u32) {
+  var damaged_runs = 0
+  for run in 0..50 {
+    played = play_text(storm.utf8_lossy(), Int(seed) + run)
+    nodes = played.cluster.nodes
+    var expected = List<Text>()
+    for id, system in played.cluster.tree.systems {
+      if nodes[id].books == nodes[root].books { continue }
+      for posting in system.postings {
+        expected.push("{system.name} {posting.employee} {posting.amount} {posting.currency}")
+      }
+    }
+
+    expect listed(played).sorted() == expected.sorted()
+    if not expected.is_empty() { damaged_runs += 1 }
+  }
+
+  expect damaged_runs > 0
+}
+
+test "a seed repeats its run, and another seed doesn't" {
+  text = storm.utf8_lossy()
+  expect play_text(text, 7).transcript == play_text(text, 7).transcript
+  expect play_text(text, 7).transcript != play_text(text, 8).transcript
+}
+
+test "a network that delivers nothing aborts the run at the deadline" {
+  fault = each("lose", "delay")
+  played = play_text("system a\nsystem b under a\n{fault} 100%\nwait for a\nrecover", 1)
+  expect played.transcript.has("tick 62: a times out and aborts")
+  expect played.cluster.nodes.all(node => node.books == :ended(:abort))
+}
+
+test "a deep tree has time to vote" {
+  var text = "system s0\n"
+  for id in 1..100 { text.add("system s{id} under s{id - 1}\n") }
+  played = play_text("{text}post s99 1 EUR Ana\nrecover", 1)
+  expect played.cluster.nodes.all(node => node.books == :ended(:commit))
+}
