@@ -42,7 +42,15 @@ pub fn Cluster.open_reports(self) -> List<Report> {
 
 pub fn Cluster.name_of(self, id: SystemId) -> Str { @tree.systems[id].name }
 
-pub fn Cluster.parent_of(self, child: SystemId) -> SystemId {
+// A message's sender and its receiver.
+pub fn Cluster.ends_of(self, message: Message) -> (SystemId, SystemId) {
+  match message {
+    :down(child, _) => (@parent_of(child), child)
+    :up(child, _) => (child, @parent_of(child))
+  }
+}
+
+fn Cluster.parent_of(self, child: SystemId) -> SystemId {
   @tree.systems[child].parent else panic("the root has no link above it")
 }
 

@@ -1,4 +1,4 @@
-// forced-commit [--seed N] [FILE]
+// forced-commit [--seed N] [--trace] [FILE]
 //
 // Plays a scenario, and prints what happened and which postings need repair.
 import cli
@@ -13,6 +13,7 @@ import ./simulation
 data Options {
   file: cli.FileOrDash?,  // the scenario, or else it's read from standard input
   seed: Int = 1,          // chooses the random faults
+  trace: Bool,            // also print every message
 }
 
 Options is cli.Cli { file as "FILE" }
@@ -38,7 +39,7 @@ fn main() -> u8 {
   input = io.reader_or_stdin(options.file?.path()).read_all() catch e { return refuse("{e}") }
   text = input.utf8() else return refuse("the scenario isn't UTF-8")
   parsed = scenario.parse(text) catch e { return refuse("line {e.line_number}: {e.problem}") }
-  played = simulation.play(parsed, options.seed)
+  played = simulation.play(parsed, options.seed, options.trace)
   for line in played.transcript { Console.print(printf.replace_control_chars(line)) }
   exit_for(played.cluster).code
 }

@@ -134,3 +134,25 @@ test "a run that hasn't settled exits with 3, and bad input with 2" with scenari
       == CommandResult { exit_code: 2, stderr: "forced-commit: \"x\": no such file or folder\n" }
   })
 }
+
+test "--trace shows each message, and an unchanged system hears no outcome" with scenarios {
+  input = "system a\nsystem b under a\nsystem c under a\npost b 1 EUR Ana\nwait for a\ncut b\nwait 1\nrecover"
+  expected = """
+    tick 2:   a -> b: prepare
+    tick 2:   a -> c: prepare
+    tick 3:   b -> a: vote yes
+    tick 3:   c -> a: vote unchanged
+    tick 3: b is cut off from its parent
+    tick 4:   a -> b: commit (lost)
+    tick 4: contact returns everywhere
+    tick 6:   a -> b: commit
+    tick 6:   b -> a: what's the outcome?
+    tick 7:   b -> a: commit received
+    tick 7:   a -> b: commit
+    tick 7: the run has settled
+    """
+
+  with_tool(() => {
+    expect run_command("--trace", input: input).stdout.cut_text("\n\n").0 == expected
+  })
+}

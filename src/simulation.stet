@@ -22,14 +22,16 @@ pub type Simulation {
   cut_off: Set<SystemId> = Set(),  // the children whose link to their parent is cut
   faults: Map<Fault, Percent> = Map(),
   rng: random.Rng,
+  is_traced: Bool,
 }
 
 // The same scenario and seed always play out the same way.
-pub fn play(scenario: Scenario, seed: Int) -> Simulation {
+pub fn play(scenario: Scenario, seed: Int, is_traced: Bool = false) -> Simulation {
   var simulation = Simulation {
     cluster: Cluster.new(scenario.tree),
     voting_deadline: 2 * height_of(scenario.tree) + spare_voting_ticks,
     rng: random.new(seed),
+    is_traced,
   }
 
   for step in scenario.steps { simulation.take_step(step) }
@@ -150,6 +152,7 @@ fn Simulation.tick(edit self) {
   for _ in 0..@cluster.in_flight.size {
     message = @cluster.in_flight.first() else panic("each move takes only one message")
     fate = @choose_fate(message)
+    if @is_traced { @log(@describe_move(message, fate)) }
     @cluster.move_oldest(fate)
   }
 
@@ -163,11 +166,8 @@ fn Simulation.tick(edit self) {
 }
 
 fn Simulation.choose_fate(edit self, message: Message) -> Fate {
-  (child, receiver) = match message {
-    :down(child, _) => (child, child)
-    :up(child, _) => (child, @cluster.parent_of(child))
-  }
-
+  (:down(child, _) | :up(child, _)) = message
+  (_, receiver) = @cluster.ends_of(message)
   if @strikes(:delay) { return :delay }
   if @cut_off.has(child) or @down.has(receiver) or @strikes(:lose) { return :lose }
   if @strikes(:duplicate) { :duplicate } else { :deliver }
@@ -176,6 +176,29 @@ fn Simulation.choose_fate(edit self, message: Message) -> Fate {
 fn Simulation.strikes(edit self, fault: Fault) -> Bool {
   percent = @faults.get(fault) else return false
   @rng.below(100) < percent
+}
+
+fn Simulation.describe_move(self, message: Message, fate: Fate) -> Text {
+  (sender, receiver) = @cluster.ends_of(message)
+  words: Text = match message {
+    :down(_, :prepare) => "prepare"
+    :down(_, :outcome(decision)) => "{decision}"
+    :down(_, :forced(override)) => "{override.decision} forced at {@cluster.name_of(override.at)}"
+    :down(_, :receipt(system)) => "receipt for the report on {@cluster.name_of(system)}"
+    :up(_, :vote(vote)) => "vote {vote}"
+    :up(_, :inquiry) => "what's the outcome?"
+    :up(_, :committed) => "commit received"
+    :up(_, :report(report)) => "report on {@cluster.name_of(report.system)}"
+  }
+
+  "  {@cluster.name_of(sender)} -> {@cluster.name_of(receiver)}: {words}{remark(fate)}"
+}
+
+table remark(fate: Fate) -> Str {
+  :deliver   => ""
+  :duplicate => " (duplicated)"
+  :delay     => " (delayed)"
+  :lose      => " (lost)"
 }
 
 fn Simulation.end_voting(edit self) {
