@@ -1,7 +1,7 @@
 // Every system of a tree, and the messages between them. It has no clock and makes no choices: its
 // caller picks each event, so it can go through every order of deliveries, losses and crashes.
-import ./messages { Decision, Message, Report }
-import ./node { Node }
+import ./messages { Message, Report }
+import ./node { Event, Input, Node }
 import ./payroll { SystemId, Tree, root }
 
 // What the network does with the oldest message that's in flight.
@@ -10,9 +10,6 @@ pub type Fate =
   | duplicate  // deliver it, and keep a copy in flight
   | delay      // put it behind the others
   | lose
-
-// What can happen at one system, apart from a message's arrival.
-pub type Event = retry | give_up | crash | force(Decision)
 
 pub type Cluster {
   pub readonly tree: Tree,
@@ -54,38 +51,24 @@ fn Cluster.parent_of(self, child: SystemId) -> SystemId {
   @tree.systems[child].parent else panic("the root has no link above it")
 }
 
-// Asks the root to commit the run.
-pub fn Cluster.start(edit self) { send(edit @in_flight, @nodes[root].on_request(:prepare)) }
-
 pub fn Cluster.apply(edit self, id: SystemId, event: Event) {
   require id < @nodes.size
 
-  match event {
-    :retry => send(edit @in_flight, @nodes[id].retry())
-    :give_up => send(edit @in_flight, @nodes[id].give_up())
-    :crash => @nodes[id].crash()
-    :force(decision) => send(edit @in_flight, @nodes[id].force(decision))
-  }
+  @hand_to(id, :event(event))
 }
-
-// An operator clears the root's report about one system.
-pub fn Cluster.clear(edit self, system: SystemId) { @nodes[root].clear(system) }
 
 pub fn Cluster.move_oldest(edit self, fate: Fate) {
   message = @in_flight.pop_front() else return
   if fate is :duplicate | :delay { @in_flight.push_back(message) }
-  if fate is :deliver | :duplicate { @deliver(message) }
+  if fate is :delay | :lose { return }
+  match message {
+    :down(child, request) => @hand_to(child, :request(request))
+    :up(child, reply) => @hand_to(@parent_of(child), :reply(child, reply))
+  }
 }
 
-fn Cluster.deliver(edit self, message: Message) {
-  sent = match message {
-    :down(child, request) => @nodes[child].on_request(request)
-    :up(child, reply) => {
-      parent = @parent_of(child)
-      @nodes[parent].on_reply(child, reply)
-    }
-  }
-
+fn Cluster.hand_to(edit self, id: SystemId, input: Input) {
+  sent = @nodes[id].handle(input)
   send(edit @in_flight, sent)
 }
 

@@ -1,6 +1,7 @@
 // Runs random trees through random events. The checks read only the systems' books, which are what
 // the firm would see, and share no logic with the rules.
 import random
+import ./messages { Decision }
 import ./payroll { Posting }
 
 // Up to seven systems, about a third of which have no postings.
@@ -49,7 +50,7 @@ test "without an override, all systems end the same way" (seed: u32) {
   var rng = random.new(seed), commits = 0
   for _ in 0..100 {
     var cluster = Cluster.new(random_tree(edit rng))
-    cluster.start()
+    cluster.apply(root, :start)
     for _ in 0..rng.below(200) {
       cluster.take_random_step(edit rng)
       expect not (cluster.has_ended(:ended(:commit)) and cluster.has_ended(:ended(:abort)))
@@ -73,7 +74,7 @@ test "without an override, all systems end the same way" (seed: u32) {
 test "with no faults, a run commits without a retry" (seed: u32) {
   var rng = random.new(seed)
   var cluster = Cluster.new(random_tree(edit rng))
-  cluster.start()
+  cluster.apply(root, :start)
   while not cluster.in_flight.is_empty() { cluster.move_oldest(:deliver) }
   expect cluster.is_settled() and cluster.nodes[root].books == :ended(:commit)
 }
@@ -83,7 +84,7 @@ test "once contact returns, the root lists exactly the books that ended the wron
   for _ in 0..300 {
     var cluster = Cluster.new(random_tree(edit rng))
     var forced = Map<SystemId, Decision>(), cleared = Set<SystemId>()
-    cluster.start()
+    cluster.apply(root, :start)
     for _ in 0..rng.below(300) {
       cluster.take_random_step(edit rng)
       id = rng.below(cluster.nodes.size)
@@ -93,7 +94,7 @@ test "once contact returns, the root lists exactly the books that ended the wron
       }
 
       if cluster.nodes[root].open_reports.has(id) and rng.chance(0.05) {
-        cluster.clear(id)
+        cluster.apply(root, :clear(id))
         cleared.add(id)
       }
     }

@@ -1,6 +1,6 @@
 // The rules that each system follows: two-phase commit over a tree, with presumed abort.
 //
-// A node sees only its own state. Each method handles one event and returns the messages to send,
+// A node sees only its own state. `handle` takes one input and returns the messages to send,
 // so whatever it saves is saved before they leave. A crash in between looks like their loss.
 import ./messages { Decision, Message, Override, Reply, Report, Request, Vote }
 import ./payroll { Posting, SystemId, root }
@@ -16,6 +16,11 @@ pub type Phase =
 // What became of a system's own postings. This is the payroll data and not a decision record, so
 // no other system is ever answered from it.
 pub type Books = pending | untouched | ended(Decision)
+
+// What can happen at one system, apart from a message's arrival.
+pub type Event = start | retry | give_up | crash | force(Decision) | clear(SystemId)
+
+pub type Input = request(Request) | reply(child: SystemId, Reply) | event(Event)
 
 pub type Node {
   pub readonly id: SystemId,
@@ -51,7 +56,22 @@ pub fn Node.is_settled(self) -> Bool {
   @phase is (:dropped_out | :no_record) and (@id == root or @open_reports.is_empty())
 }
 
-pub fn Node.on_request(edit self, request: Request) -> List<Message> {
+pub fn Node.handle(edit self, input: Input) -> List<Message> {
+  match input {
+    :request(request) => return @on_request(request)
+    :reply(child, reply) => return @on_reply(child, reply)
+    :event(:start) => if @id == root { return @on_prepare() }
+    :event(:retry) => return @retry()
+    :event(:give_up) => return @give_up()
+    :event(:force(decision)) => return @force(decision)
+    :event(:crash) => @crash()
+    :event(:clear(system)) => @clear(system)
+  }
+
+  []
+}
+
+fn Node.on_request(edit self, request: Request) -> List<Message> {
   match request {
     :prepare => @on_prepare()
     :outcome(:commit) => @on_commit()
@@ -61,7 +81,7 @@ pub fn Node.on_request(edit self, request: Request) -> List<Message> {
   }
 }
 
-pub fn Node.on_reply(edit self, child: SystemId, reply: Reply) -> List<Message> {
+fn Node.on_reply(edit self, child: SystemId, reply: Reply) -> List<Message> {
   match reply {
     :vote(vote) => @on_vote(child, vote)
     :inquiry => @answer_inquiry(child)
@@ -71,7 +91,7 @@ pub fn Node.on_reply(edit self, child: SystemId, reply: Reply) -> List<Message> 
 }
 
 // Sends again whatever hasn't been answered. A timer calls this.
-pub fn Node.retry(self) -> List<Message> {
+fn Node.retry(self) -> List<Message> {
   unanswered: List<Message> = match @phase {
     :polling => to_each(@awaited, :prepare)
     :in_doubt => [:up(@id, :inquiry)]
@@ -84,24 +104,24 @@ pub fn Node.retry(self) -> List<Message> {
 }
 
 // Aborts if it's still free to, because it rejects the run or has waited too long.
-pub fn Node.give_up(edit self) -> List<Message> {
+fn Node.give_up(edit self) -> List<Message> {
   if @has_voted() { return [] }
   refusal: List<Message> = if @phase is :polling and @id != root { @vote(:no) } else { [] }
   refusal + @abort()
 }
 
 // An operator's override. It does nothing unless the system is stuck.
-pub fn Node.force(edit self, decision: Decision) -> List<Message> {
+fn Node.force(edit self, decision: Decision) -> List<Message> {
   @follow(Override { decision, at: @id })
 }
 
 // An operator clears the report about one system. Only the root's reports can be cleared.
-pub fn Node.clear(edit self, system: SystemId) {
+fn Node.clear(edit self, system: SystemId) {
   if @id == root { @open_reports.swap_remove(system) }
 }
 
 // Loses all that isn't on disk. Postings that weren't prepared are rolled back.
-pub fn Node.crash(edit self) {
+fn Node.crash(edit self) {
   match @phase {
     :working | :polling => _ = @abort()
     :dropped_out => @phase = :no_record

@@ -86,7 +86,7 @@ fn Simulation.act(edit self, id: SystemId, action: Action) {
     :restart => @down.swap_remove(id)
     :reject => @cluster.apply(id, :give_up)
     :force(decision) => @cluster.apply(id, :force(decision))
-    :clear => @cluster.clear(id)
+    :clear => @cluster.apply(root, :clear(id))
   }
 }
 
@@ -156,7 +156,7 @@ fn Simulation.tick(edit self) {
     @cluster.move_oldest(fate)
   }
 
-  if @now == 1 { @cluster.start() }
+  if @now == 1 { @cluster.apply(root, :start) }
   if @now == @voting_deadline { @end_voting() }
   if @now % ticks_between_retries == 0 {
     for id in 0..@cluster.nodes.size {

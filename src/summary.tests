@@ -7,7 +7,7 @@ fn stuck_chain() -> Cluster {
   tree.add_posting(lyon, Posting { employee: "Zoé Roux", amount: "2950.00", currency: "EUR" })
   tree.add_posting(lyon, Posting { employee: "Ana", amount: "-7.5", currency: "CHF" })
   var cluster = Cluster.new(tree)
-  cluster.start()
+  cluster.apply(root, :start)
   for _ in 0..3 { cluster.move_oldest(:deliver) }
   cluster.move_oldest(:lose)
   cluster
@@ -43,6 +43,6 @@ test "repairs are listed under the override that caused them" {
     Postings to repair: 2. Open reports: 2. Cleared: 0.
     """
 
-  cluster.clear(2)
+  cluster.apply(root, :clear(2))
   expect lines(cluster).last() == "Postings to repair: 0. Open reports: 1. Cleared: 1."
 }
