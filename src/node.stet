@@ -2,6 +2,7 @@
 //
 // A node sees only its own state. `handle` takes one input and returns the messages to send,
 // so whatever it saves is saved before they leave. A crash in between looks like their loss.
+import ./invariants { can_receive, is_consistent, may_become, may_send }
 import ./messages { Decision, Message, Override, Reply, Report, Request, Vote }
 import ./payroll { Posting, SystemId, root }
 
@@ -39,6 +40,9 @@ pub type Node {
   // On disk: the reports that the parent has yet to confirm, or at the root, that nobody has
   // cleared. A closed report stays in `reports`, so that a late copy can't open it again.
   pub readonly open_reports: Set<SystemId> = Set(),
+  // Only for proofs, since a system forgets these: whether it voted `yes`, and how the run ended.
+  pub readonly has_promised: ProofOnly<Bool> = proof_only(false),
+  pub readonly outcome: ProofOnly<Decision?> = proof_only(none),
 }
 
 pub fn Node.new(id: SystemId, take children: Set<SystemId>, take postings: List<Posting>) -> Node {
@@ -57,6 +61,11 @@ pub fn Node.is_settled(self) -> Bool {
 }
 
 pub fn Node.handle(edit self, input: Input) -> List<Message> {
+  proved require is_consistent(self) and can_receive(self, input)
+  claim is_consistent(self)
+  claim may_become(old self, self, input)
+  claim every message in result { may_send(old self, self, input, message) }
+
   match input {
     :request(request) => return @on_request(request)
     :reply(child, reply) => return @on_reply(child, reply)
@@ -164,6 +173,7 @@ fn Node.finish_polling(edit self) -> List<Message> {
   }
 
   @phase = :in_doubt
+  @has_promised = proof_only(true)
   @vote(:yes)
 }
 
@@ -234,6 +244,7 @@ fn Node.abort(edit self) -> List<Message> {
 
 // Books that were forced stay as they are, since the money has already moved.
 fn Node.learn(edit self, outcome: Decision) -> List<Message> {
+  @outcome = proof_only(outcome)
   override = @override else {
     @books = :ended(outcome)
     return []
@@ -254,5 +265,9 @@ fn Node.keep(edit self, report: Report) -> List<Message> {
 fn Node.vote(self, vote: Vote) -> List<Message> { [:up(@id, :vote(vote))] }
 
 fn to_each(children: Set<SystemId>, request: Request) -> List<Message> {
+  claim every message in result {
+    message is :down(child, sent) and children.has(child) and sent == request
+  }
+
   children.map(child => Message.down(child, request))
 }

@@ -1,0 +1,181 @@
+// What stays true of the systems and their messages, whatever happens. The guarantees follow from
+// these facts. None of this is built into the program.
+import ./messages { Decision, Message, Reply, Request }
+import ./node { Input, Node }
+import ./payroll { SystemId, root }
+
+// It voted for the run, and hasn't heard that the run aborted.
+pub spec fn backs_run(node: Node) -> Bool {
+  node.phase is :in_doubt or node.outcome == Decision.commit or node.books is :untouched
+}
+
+// It's relying on a vote for the run from this child.
+pub spec fn counts_on(node: Node, child: SystemId) -> Bool {
+  backs_run(node) or (node.phase is (:working | :polling) and not node.awaited.has(child))
+}
+
+pub spec fn may_address(node: Node, child: SystemId) -> Bool {
+  node.awaited.has(child) or node.participants.has(child)
+}
+
+pub spec fn has_closed(node: Node, system: SystemId) -> Bool {
+  node.reports.has(system) and not node.open_reports.has(system)
+}
+
+// The parts of one system's state agree with each other.
+pub spec fn is_consistent(node: Node) -> Bool {
+  fits_phase(node) and fits_books(node) and fits_reports(node)
+}
+
+pub spec fn fits_phase(node: Node) -> Bool {
+  match node.phase {
+    :working | :polling => node.books is :pending and not node.has_promised
+    :dropped_out => node.books is :untouched and node.participants.is_empty()
+    :in_doubt => node.has_promised and node.outcome is none
+    :committing => node.outcome == Decision.commit
+    :no_record =>
+      node.participants.is_empty() and (node.outcome is not none or node.books is :untouched)
+  }
+}
+
+pub spec fn fits_books(node: Node) -> Bool {
+  if node.id == root and (node.has_promised or node.books is :untouched) { return false }
+  if node.override is some(override) {
+    return node.has_promised and node.books == :ended(override.decision)
+  }
+
+  match node.books {
+    :pending => node.outcome is none
+    :untouched => node.outcome is none and not node.has_promised and node.postings.value.is_empty()
+    :ended(decision) => node.outcome == decision
+  }
+}
+
+// It has a report about itself just if it has heard that its override was wrong.
+pub spec fn fits_reports(node: Node) -> Bool {
+  own = node.reports.get(node.id)
+  is_own_right = if node.override is some(override)
+      and node.outcome is some(outcome)
+      and outcome != override.decision {
+    own is some(report) and report.override == override and report.postings == node.postings
+  } else {
+    own is none
+  }
+
+  is_own_right
+    and (every system in node.open_reports { node.reports.has(system) })
+    and (every system, report in node.reports { report.system == system })
+}
+
+// A request that this system could have sent, now or earlier.
+pub spec fn stands_by_request(sender: Node, request: Request) -> Bool {
+  match request {
+    :prepare => true
+    :outcome(:commit) => sender.outcome == Decision.commit
+    :outcome(:abort) => sender.phase is :no_record
+    :forced(override) => sender.override == override
+    :receipt(system) => sender.reports.has(system)
+  }
+}
+
+pub spec fn stands_by_reply(sender: Node, reply: Reply) -> Bool {
+  match reply {
+    :vote(:yes) => sender.has_promised
+    :vote(:unchanged) => sender.books is :untouched
+    :vote(:no) | :inquiry => true
+    :committed => sender.phase is :committing | :no_record
+    :report(report) => sender.reports.get(report.system) == report
+  }
+}
+
+// An input that a system can really get: the root has no parent, and nobody else is the first to
+// report on it.
+pub spec fn can_receive(node: Node, input: Input) -> Bool {
+  match input {
+    :request(_) => node.id != root
+    :reply(_, :report(report)) => report.system != node.id or node.reports.has(node.id)
+    else => true
+  }
+}
+
+// A message that a system may send, when an input takes it from `was` to `now`.
+pub spec fn may_send(was: Node, now: Node, input: Input, message: Message) -> Bool {
+  match message {
+    :up(child, reply) => child == now.id and child != root and stands_by_reply(now, reply)
+    :down(child, request) => stands_by_request(now, request)
+      and (may_address(was, child) or (input is :reply(sender, _) and sender == child))
+  }
+}
+
+// All the ways in which an input may change a system.
+pub spec fn may_become(was: Node, now: Node, input: Input) -> Bool {
+  takes_nothing_back(was, now)
+    and decides_fairly(was, now, input)
+    and counts_fairly(was, now, input)
+    and keeps_reports(was, now, input)
+}
+
+pub spec fn takes_nothing_back(was: Node, now: Node) -> Bool {
+  now.id == was.id
+    and now.postings == was.postings
+    and (was.books is :pending or now.books == was.books)
+    and (was.outcome is none or now.outcome == was.outcome)
+    and (was.override is none or now.override == was.override)
+    and (not was.has_promised or now.has_promised)
+    and (was.phase is not :no_record or now.phase is :no_record)
+}
+
+// A system that has promised takes the outcome only from its parent, and otherwise only the root
+// can commit. An override comes from an operator or from the parent.
+pub spec fn decides_fairly(was: Node, now: Node, input: Input) -> Bool {
+  is_outcome_fair = if now.outcome is some(outcome) and was.outcome is none {
+    if now.has_promised {
+      was.phase is :in_doubt and input == :request(:outcome(outcome))
+    } else {
+      outcome is :abort or now.id == root
+    }
+  } else {
+    now.has_promised == was.has_promised or now.phase is :in_doubt
+  }
+
+  is_override_fair = if now.override is some(override) and was.override is none {
+    input == :request(:forced(override))
+      or (input == :event(:force(override.decision)) and override.at == now.id)
+  } else {
+    true
+  }
+
+  is_outcome_fair and is_override_fair
+}
+
+// A child is counted only on its own vote, and is forgotten only on its own word or by an abort.
+pub spec fn counts_fairly(was: Node, now: Node, input: Input) -> Bool {
+  every child: SystemId {
+    (not may_address(now, child) or may_address(was, child))
+      and (not counts_on(now, child)
+        or counts_on(was, child)
+        or input == :reply(child, :vote(:unchanged))
+        or (input == :reply(child, :vote(:yes)) and now.participants.has(child)))
+      and (not was.participants.has(child)
+        or now.participants.has(child)
+        or input == :reply(child, :committed)
+        or now.outcome == Decision.abort)
+  }
+}
+
+// No report is made up, changed or opened again, and one is closed only by its receipt, or at the
+// root by an operator.
+pub spec fn keeps_reports(was: Node, now: Node, input: Input) -> Bool {
+  every system: SystemId {
+    closer: Input = if now.id == root { :event(:clear(system)) } else { :request(:receipt(system)) }
+    if was.reports.has(system) {
+      now.reports.get(system) == was.reports.get(system)
+        and now.open_reports.has(system) == (was.open_reports.has(system) and input != closer)
+    } else if now.reports.get(system) is some(report) {
+      now.open_reports.has(system)
+        and (system == now.id or (input is :reply(_, :report(received)) and received == report))
+    } else {
+      true
+    }
+  }
+}
