@@ -1,5 +1,7 @@
 // Every system of a tree, and the messages between them. It has no clock and makes no choices: its
 // caller picks each event, so it can go through every order of deliveries, losses and crashes.
+import ./induction
+import ./invariants { fits_tree, is_genuine, is_genuine_input, is_sound }
 import ./messages { Message, Report }
 import ./node { Event, Input, Node }
 import ./payroll { SystemId, Tree, root }
@@ -16,15 +18,31 @@ pub type Cluster {
   pub readonly nodes: List<Node>,
   pub readonly in_flight: Deque<Message> = Deque(),
 }
+  claim is_sound(@tree, @nodes)
+  claim every message in @in_flight { is_genuine(@tree, @nodes, message) }
 
 pub fn Cluster.new(take tree: Tree) -> Cluster {
   var children = List.filled(tree.systems.size, Set<SystemId>())
   for id, system in tree.systems {
+    invariant children.size == tree.systems.size
+    invariant every parent in 0..children.size {
+      every child: SystemId {
+        children[parent].has(child) == (child < id and tree.systems[child].parent == parent)
+      }
+    }
+
     if system.parent is some(parent) { children[parent].add(id) }
   }
 
   var nodes = List<Node>()
-  for id, system in tree.systems { nodes.push(Node.new(id, children[id], system.postings)) }
+  for id, system in tree.systems {
+    invariant nodes.size == id
+    invariant every made in 0..id { induction.is_fresh(tree, made, nodes[made]) }
+
+    nodes.push(Node.new(id, children[id], system.postings))
+  }
+
+  proof induction.starts_sound(tree, nodes)
   Cluster { tree, nodes }
 }
 
@@ -68,10 +86,16 @@ pub fn Cluster.move_oldest(edit self, fate: Fate) {
 }
 
 fn Cluster.hand_to(edit self, id: SystemId, input: Input) {
+  proved require id < @nodes.size and is_genuine_input(@tree, @nodes, id, input)
+
+  spec before = @nodes
   sent = @nodes[id].handle(input)
+  proof induction.stays_sound(@tree, before, @nodes, id, input)
   send(edit @in_flight, sent)
 }
 
 fn send(edit in_flight: Deque<Message>, sent: [Message]) {
+  claim in_flight.items() == (old in_flight).items() + sent
+
   for message in sent { in_flight.push_back(message) }
 }

@@ -1,8 +1,10 @@
 // What stays true of the systems and their messages, whatever happens. The guarantees follow from
 // these facts. None of this is built into the program.
-import ./messages { Decision, Message, Reply, Request }
+import ./messages { Decision, Message, Reply, Report, Request }
 import ./node { Input, Node }
-import ./payroll { SystemId, root }
+import ./payroll { SystemId, Tree, root }
+
+// One system
 
 // It voted for the run, and hasn't heard that the run aborted.
 pub spec fn backs_run(node: Node) -> Bool {
@@ -177,5 +179,76 @@ pub spec fn keeps_reports(was: Node, now: Node, input: Input) -> Bool {
     } else {
       true
     }
+  }
+}
+
+// The whole tree
+
+pub spec fn is_child(tree: Tree, child: SystemId, parent: SystemId) -> Bool {
+  child < tree.systems.size and tree.systems[child].parent == parent
+}
+
+// The node is the one for this place in the tree, and talks only to its own children.
+pub spec fn fits_tree(tree: Tree, id: SystemId, node: Node) -> Bool {
+  id < tree.systems.size
+    and node.id == id
+    and node.postings.value == tree.systems[id].postings
+    and is_consistent(node)
+    and (every child: SystemId { not may_address(node, child) or is_child(tree, child, id) })
+}
+
+// What a parent and its child may know of each other.
+pub spec fn are_in_step(parent: Node, child: Node) -> Bool {
+  // The parent can't lose track of a child that still needs to hear of a commit.
+  is_accounted_for = child.books is :untouched
+    or child.outcome == Decision.commit
+    or (child.phase is :in_doubt and parent.participants.has(child.id))
+
+  (not counts_on(parent, child.id) or is_accounted_for)
+    and (child.outcome != Decision.commit or parent.outcome == Decision.commit)
+    and (not child.has_promised
+      or child.outcome != Decision.abort
+      or parent.outcome == Decision.abort)
+    and (child.override is none
+      or child.override?.at == child.id
+      or child.override == parent.override)
+    and (every system: SystemId { not has_closed(child, system) or parent.reports.has(system) })
+}
+
+// The system that a report is about has the same report.
+pub spec fn is_authentic(nodes: [Node], report: Report) -> Bool {
+  report.system < nodes.size and nodes[report.system].reports.get(report.system) == report
+}
+
+pub spec fn is_sound(tree: Tree, nodes: [Node]) -> Bool {
+  nodes.size == tree.systems.size
+    and (every id in 0..nodes.size { fits_tree(tree, id, nodes[id]) })
+    and (every id in 0..nodes.size {
+      if tree.systems[id].parent is some(parent) { are_in_step(nodes[parent], nodes[id]) }
+    })
+    and (every id in 0..nodes.size {
+      every system: SystemId {
+        if nodes[id].reports.get(system) is some(report) { is_authentic(nodes, report) }
+      }
+    })
+}
+
+// The message is on a real link, and its sender still stands by it.
+pub spec fn is_genuine(tree: Tree, nodes: [Node], message: Message) -> Bool {
+  match message {
+    :down(child, request) => child < tree.systems.size
+      and tree.systems[child].parent is some(parent)
+      and parent < nodes.size
+      and stands_by_request(nodes[parent], request)
+    :up(child, reply) => root < child < nodes.size and stands_by_reply(nodes[child], reply)
+  }
+}
+
+// The input is a local event, or a genuine message for this system.
+pub spec fn is_genuine_input(tree: Tree, nodes: [Node], id: SystemId, input: Input) -> Bool {
+  match input {
+    :request(request) => is_genuine(tree, nodes, :down(id, request))
+    :reply(child, reply) => is_child(tree, child, id) and is_genuine(tree, nodes, :up(child, reply))
+    :event(_) => true
   }
 }

@@ -1,0 +1,61 @@
+// Proves that the invariants hold at the start, and after any input to any system.
+import ./invariants {
+  are_in_step, fits_tree, is_authentic, is_child, is_consistent, is_genuine, is_genuine_input,
+  is_sound, may_become, may_send, stands_by_reply, stands_by_request,
+}
+import ./messages { Message }
+import ./node { Input, Node }
+import ./payroll { SystemId, Tree, root }
+
+// A system to which nothing has happened yet.
+pub spec fn is_fresh(tree: Tree, id: SystemId, node: Node) -> Bool {
+  fits_tree(tree, id, node)
+    and node.phase is :working
+    and node.reports.is_empty()
+    and (every child: SystemId { node.awaited.has(child) == is_child(tree, child, id) })
+}
+
+pub proof fn starts_sound(tree: Tree, nodes: [Node]) {
+  require nodes.size == tree.systems.size
+  require every id in 0..nodes.size { is_fresh(tree, id, nodes[id]) }
+  claim is_sound(tree, nodes)
+}
+
+pub proof fn stays_sound(tree: Tree, was: [Node], now: [Node], id: SystemId, input: Input) {
+  require is_sound(tree, was) and id < was.size and is_genuine_input(tree, was, id, input)
+  require now.size == was.size
+  require every other in 0..was.size { other == id or identical(now[other], was[other]) }
+  require is_consistent(now[id]) and may_become(was[id], now[id], input)
+  claim is_sound(tree, now)
+  claim every message: Message {
+    if is_genuine(tree, was, message) or may_send(was[id], now[id], input, message) {
+      is_genuine(tree, now, message)
+    }
+  }
+
+  prove fits_tree(tree, id, now[id])
+
+  if tree.systems[id].parent is some(parent) {
+    child_stays_in_step(was[parent], was[id], now[id], input)
+  }
+
+  prove every child in 0..now.size {
+    if is_child(tree, child, id) { are_in_step(now[id], now[child]) }
+  } by {
+    parent_stays_in_step(was[id], now[id], was[child], input)
+  }
+}
+
+proof fn child_stays_in_step(parent: Node, was: Node, now: Node, input: Input) {
+  require is_consistent(parent) and is_consistent(was) and is_consistent(now) and was.id != root
+  require are_in_step(parent, was) and may_become(was, now, input)
+  require if input is :request(request) { stands_by_request(parent, request) }
+  claim are_in_step(parent, now)
+}
+
+proof fn parent_stays_in_step(was: Node, now: Node, child: Node, input: Input) {
+  require is_consistent(child) and is_consistent(was) and is_consistent(now)
+  require are_in_step(was, child) and may_become(was, now, input)
+  require if input is :reply(sender, reply) and sender == child.id { stands_by_reply(child, reply) }
+  claim are_in_step(now, child)
+}
