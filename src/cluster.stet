@@ -20,8 +20,38 @@ pub type Cluster {
 }
   claim is_sound(@tree, @nodes)
   claim every message in @in_flight { is_genuine(@tree, @nodes, message) }
+  // The tree stays as it is, and so do books that have ended. A report at the root is never lost
+  // or changed, and one that was cleared stays cleared.
+  claim every method { is_later(old self, self) }
+
+spec fn is_later(was: Cluster, now: Cluster) -> Bool {
+  now.tree == was.tree
+    and (every id in 0..was.nodes.size {
+      was.nodes[id].books is :pending or now.nodes[id].books == was.nodes[id].books
+    })
+    and (every system: SystemId {
+      if was.nodes[root].reports.get(system) is some(report) {
+        now.nodes[root].reports.get(system) == report
+          and (was.nodes[root].open_reports.has(system)
+            or not now.nodes[root].open_reports.has(system))
+      }
+    })
+}
+
+// The root has had a report about this system, and no longer lists it.
+spec fn is_cleared(cluster: Cluster, system: SystemId) -> Bool {
+  cluster.nodes[root].reports.has(system) and not cluster.nodes[root].open_reports.has(system)
+}
+
+spec fn has_no_override(cluster: Cluster) -> Bool {
+  every node in cluster.nodes { node.override is none }
+}
 
 pub fn Cluster.new(take tree: Tree) -> Cluster {
+  claim result.tree == old tree
+    and has_no_override(result)
+    and result.nodes[root].reports.is_empty()
+
   var children = List.filled(tree.systems.size, Set<SystemId>())
   for id, system in tree.systems {
     invariant children.size == tree.systems.size
@@ -51,6 +81,15 @@ pub fn Cluster.is_settled(self) -> Bool { @nodes.all(node => node.is_settled()) 
 
 // The reports that have reached the root, and that nobody has cleared.
 pub fn Cluster.open_reports(self) -> List<Report> {
+  claim result.size == @nodes[root].open_reports.size
+  claim every system in @nodes[root].open_reports {
+    any report in result { report.system == system }
+  }
+
+  claim every report in result {
+    @nodes[root].reports.get(report.system) == report and not is_cleared(self, report.system)
+  }
+
   head = @nodes[root]
   head.open_reports.map(system => head.reports[system])
 }
@@ -72,10 +111,20 @@ fn Cluster.parent_of(self, child: SystemId) -> SystemId {
 pub fn Cluster.apply(edit self, id: SystemId, event: Event) {
   require id < @nodes.size
 
+  // Only an operator starts an override, or clears a report.
+  claim if has_no_override(old self) and event is not :force(_) { has_no_override(self) }
+  claim every system: SystemId {
+    is_cleared(self, system) == is_cleared(old self, system) or event == :clear(system)
+  }
+
   @hand_to(id, :event(event))
 }
 
 pub fn Cluster.move_oldest(edit self, fate: Fate) {
+  // No message starts an override, or clears a report.
+  claim if has_no_override(old self) { has_no_override(self) }
+  claim every system: SystemId { is_cleared(self, system) == is_cleared(old self, system) }
+
   message = @in_flight.pop_front() else return
   if fate is :duplicate | :delay { @in_flight.push_back(message) }
   if fate is :delay | :lose { return }

@@ -42,6 +42,7 @@ pub spec fn fits_phase(node: Node) -> Bool {
 
 pub spec fn fits_books(node: Node) -> Bool {
   if node.id == root and (node.has_promised or node.books is :untouched) { return false }
+  if node.id != root and node.outcome == Decision.commit and not node.has_promised { return false }
   if node.override is some(override) {
     return node.has_promised and node.books == :ended(override.decision)
   }
