@@ -54,7 +54,6 @@ pub fn Cluster.new(take tree: Tree) -> Cluster {
 
   var children = List.filled(tree.systems.size, Set<SystemId>())
   for id, system in tree.systems {
-    invariant children.size == tree.systems.size
     invariant every parent in 0..children.size {
       every child: SystemId {
         children[parent].has(child) == (child < id and tree.systems[child].parent == parent)

@@ -63,7 +63,6 @@ pub proof fn reports_are_exact(cluster: Cluster, id: SystemId) {
   }
 
   if cluster.nodes[root].reports.get(id) is some(report) {
-    prove is_authentic(cluster.nodes, report)
     follows_root(cluster, id)
     override_has_a_source(cluster, id)
   }

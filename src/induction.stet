@@ -33,6 +33,7 @@ pub proof fn stays_sound(tree: Tree, was: [Node], now: [Node], id: SystemId, inp
     }
   }
 
+  // Only one system changed, so only its link to its parent and those to its children can break.
   prove fits_tree(tree, id, now[id])
 
   if tree.systems[id].parent is some(parent) {
@@ -41,8 +42,6 @@ pub proof fn stays_sound(tree: Tree, was: [Node], now: [Node], id: SystemId, inp
 
   prove every child in 0..now.size {
     if is_child(tree, child, id) { are_in_step(now[id], now[child]) }
-  } by {
-    parent_stays_in_step(was[id], now[id], was[child], input)
   }
 }
 
@@ -51,11 +50,4 @@ proof fn child_stays_in_step(parent: Node, was: Node, now: Node, input: Input) {
   require are_in_step(parent, was) and may_become(was, now, input)
   require if input is :request(request) { stands_by_request(parent, request) }
   claim are_in_step(parent, now)
-}
-
-proof fn parent_stays_in_step(was: Node, now: Node, child: Node, input: Input) {
-  require is_consistent(child) and is_consistent(was) and is_consistent(now)
-  require are_in_step(was, child) and may_become(was, now, input)
-  require if input is :reply(sender, reply) and sender == child.id { stands_by_reply(child, reply) }
-  claim are_in_step(now, child)
 }
