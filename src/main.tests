@@ -156,3 +156,13 @@ test "--trace shows each message, and an unchanged system hears no outcome" with
     expect run_command("--trace", input: input).stdout.cut_text("\n\n").0 == expected
   })
 }
+
+test "report shows the list as it stands, and isn't repeated at the end" with scenarios {
+  with_tool(() => {
+    run = play("wait for hq; force germany abort; report; recover; report")
+    expect run.stdout.lines().filter(line => line.starts_with("Postings")) == [
+      "Postings to repair: 0. Open reports: 0. Cleared: 0. The run hasn't settled, so more may come.",
+      "Postings to repair: 1. Open reports: 1. Cleared: 0.",
+    ]
+  })
+}
