@@ -17,3 +17,15 @@
    outcome is reported at the root.
 5. A report lists exactly the postings that ended the wrong way, so nobody repairs a good one.
 6. A report stays until someone clears it, whatever crashes, and once cleared it doesn't come back.
+
+## Other rules
+- Unanswered messages are sent again every 5 ticks.
+- A system that hasn't voted aborts at tick 60, plus 2 for each level below the root.
+- An action that can't be taken, such as forcing a system that isn't stuck or is down, is logged
+  with its reason, and the scenario goes on. An override can't be changed or taken back.
+- A system that was forced the wrong way is reported even if it has no postings of its own.
+- Each system's report is cleared separately, and only while it's open and the root is up. So
+  clearing a country can't hide a subsystem's report that arrives later.
+- A report may say that the run aborted while the root is still undecided. That happens when a
+  system in between has aborted, after which the run can't commit.
+- Amounts are shown as they were written, and never added up. A currency is three capital letters.
