@@ -1,7 +1,7 @@
 // Every system of a tree, and the messages between them. It has no clock and makes no choices: its
 // caller picks each event, so it can go through every order of deliveries, losses and crashes.
 import ./induction
-import ./invariants { fits_tree, is_genuine, is_genuine_input, is_sound }
+import ./invariants { is_genuine, is_genuine_input, is_sound }
 import ./messages { Message, Report }
 import ./node { Event, Input, Node }
 import ./payroll { SystemId, Tree, root }

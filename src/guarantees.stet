@@ -2,7 +2,7 @@
 // only of what the firm can see: the tree, each system's books and the root's reports. Cluster's
 // own claims say what can't change from one moment to the next.
 import ./cluster { Cluster }
-import ./invariants { are_in_step, fits_tree, is_authentic }
+import ./invariants { backs_run }
 import ./messages { Decision }
 import ./payroll { SystemId, root }
 
@@ -76,7 +76,7 @@ proof fn follows_root(cluster: Cluster, id: SystemId) {
     cluster.nodes[root].books == :ended(:commit)
   }
 
-  claim if cluster.nodes[root].books == :ended(:commit) { invariants.backs_run(cluster.nodes[id]) }
+  claim if cluster.nodes[root].books == :ended(:commit) { backs_run(cluster.nodes[id]) }
 
   if cluster.tree.systems[id].parent is some(parent) { follows_root(cluster, parent) }
 }

@@ -1,7 +1,7 @@
 // Proves that the invariants hold at the start, and after any input to any system.
 import ./invariants {
-  are_in_step, fits_tree, is_authentic, is_child, is_consistent, is_genuine, is_genuine_input,
-  is_sound, may_become, may_send, stands_by_reply, stands_by_request,
+  are_in_step, fits_tree, is_child, is_consistent, is_genuine, is_genuine_input, is_sound,
+  may_become, may_send, stands_by_request,
 }
 import ./messages { Message }
 import ./node { Input, Node }
