@@ -16,6 +16,7 @@
 4. Once contact returns, no system stays stuck, and every forced decision that contradicts the
    outcome is reported at the root.
 5. A report lists exactly the postings that ended the wrong way, so nobody repairs a good one.
+   It blames an override that was made at that system or above it, and never in another branch.
 6. A report stays until someone clears it, whatever crashes, and once cleared it doesn't come back.
 
 ## Other rules

@@ -70,7 +70,7 @@ systems crash, time out or are forced. The claims are in src/guarantees.stet and
 - Only a branch with no postings anywhere in it drops out.
 - Once the run has settled, every system that ended against the outcome has been reported at the root.
 - A report has all of its system's postings and no others. That system did follow the override that
-  the report names, and the run didn't end that way.
+  the report names, which was made at that system or at one above it, and the run didn't end that way.
 - A report stays open at the root until an operator clears it, and then it never opens again.
 
 The proofs take it that a system saves what one event changes all at once, that disks lose nothing,

@@ -44,6 +44,13 @@ fn Cluster.restore_contact(edit self) {
   }
 }
 
+// The system, and then each one above it.
+fn path_to_root(tree: Tree, id: SystemId) -> List<SystemId> {
+  var path: List<SystemId> = [id]
+  while tree.systems[path[path.size - 1]].parent is some(parent) { path.push(parent) }
+  path
+}
+
 fn Cluster.has_ended(self, books: node.Books) -> Bool { @nodes.any(node => node.books == books) }
 
 test "without an override, all systems end the same way" (seed: u32) {
@@ -111,6 +118,7 @@ test "once contact returns, the root lists exactly the books that ended the wron
       expect report.postings.value == cluster.tree.systems[id].postings
       expect node.books == :ended(report.override.decision)
       expect forced.get(report.override.at) == report.override.decision
+      expect path_to_root(cluster.tree, id).has(report.override.at)
       wrong_outcomes.add(node.books)
     }
   }

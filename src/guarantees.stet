@@ -4,7 +4,7 @@
 import ./cluster { Cluster }
 import ./invariants { backs_run }
 import ./messages { Decision }
-import ./payroll { SystemId, root }
+import ./payroll { SystemId, is_in_branch, root }
 
 // Two systems that followed no override never end differently, whatever was forced elsewhere.
 pub proof fn unforced_systems_agree(cluster: Cluster, a: SystemId, b: SystemId) {
@@ -50,7 +50,7 @@ pub proof fn every_disagreement_is_reported(cluster: Cluster, id: SystemId) {
 }
 
 // A report has all of its system's postings and no others. That system's books really did follow
-// the override that it names, and the run didn't end that way.
+// the override that it names, which was made there or above it, and the run didn't end that way.
 pub proof fn reports_are_exact(cluster: Cluster, id: SystemId) {
   claim if cluster.nodes[root].reports.get(id) is some(report) {
     report.system == id
@@ -58,7 +58,9 @@ pub proof fn reports_are_exact(cluster: Cluster, id: SystemId) {
       and report.postings.value == cluster.tree.systems[id].postings
       and cluster.nodes[id].books == :ended(report.override.decision)
       and cluster.nodes[root].books != :ended(report.override.decision)
+      and cluster.nodes[id].override == report.override
       and report.override.at <= id
+      and is_in_branch(cluster.tree, id, report.override.at)
       and cluster.nodes[report.override.at].override == report.override
   }
 
@@ -94,7 +96,9 @@ proof fn override_has_a_source(cluster: Cluster, id: SystemId) {
   require id < cluster.nodes.size
   decreases id
   claim if cluster.nodes[id].override is some(override) {
-    override.at <= id and cluster.nodes[override.at].override == override
+    override.at <= id
+      and is_in_branch(cluster.tree, id, override.at)
+      and cluster.nodes[override.at].override == override
   }
 
   if cluster.tree.systems[id].parent is some(parent) { override_has_a_source(cluster, parent) }

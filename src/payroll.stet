@@ -31,3 +31,11 @@ pub fn Tree.add_posting(edit self, id: SystemId, take posting: Posting) {
 
   @systems[id].postings.push(posting)
 }
+
+// The system is `top`, or a subsystem of it at any depth.
+pub spec fn is_in_branch(tree: Tree, id: SystemId, top: SystemId) -> Bool {
+  decreases id
+
+  if id >= tree.systems.size { return false }
+  id == top or (tree.systems[id].parent is some(parent) and is_in_branch(tree, parent, top))
+}
