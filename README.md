@@ -65,7 +65,10 @@ src/node.stet has the rules that each system follows.
 ## What's proved
 These hold for any tree, whatever order messages are delivered, lost or repeated in, and whenever
 systems crash, time out or are forced. The claims are in src/guarantees.stet and src/cluster.stet.
-- Two systems that followed no override never end differently, and only an operator starts one.
+- Two systems that followed no override never end differently.
+- Each override that a system follows was made by an operator, at that system or above it, however
+  many others there are. Forcing a stuck system always takes effect. The simulator forces a system
+  only for a `force` or a `storm`, and clears a report only for a `clear` that names it.
 - The run commits only if every system voted for it. Once a system has ended, that never changes.
 - Only a branch with no postings anywhere in it drops out.
 - Once the run has settled, every system that ended against the outcome has been reported at the root.

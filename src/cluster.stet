@@ -2,7 +2,7 @@
 // caller picks each event, so it can go through every order of deliveries, losses and crashes.
 import ./induction
 import ./invariants { is_genuine, is_genuine_input, is_sound }
-import ./messages { Message, Report }
+import ./messages { Decision, Message, Override, Report }
 import ./node { Event, Input, Node }
 import ./payroll { SystemId, Tree, root }
 
@@ -41,6 +41,12 @@ spec fn is_later(was: Cluster, now: Cluster) -> Bool {
 // The root has had a report about this system, and no longer lists it.
 spec fn is_cleared(cluster: Cluster, system: SystemId) -> Bool {
   cluster.nodes[root].reports.has(system) and not cluster.nodes[root].open_reports.has(system)
+}
+
+// What an operator forced at this very system, as opposed to an override that came down to it.
+pub spec fn forced_at(cluster: Cluster, id: SystemId) -> Decision? {
+  override = try cluster.nodes.get(id)?.override
+  if override.at == id { override.decision } else { none }
 }
 
 spec fn has_no_override(cluster: Cluster) -> Bool {
@@ -110,8 +116,18 @@ fn Cluster.parent_of(self, child: SystemId) -> SystemId {
 pub fn Cluster.apply(edit self, id: SystemId, event: Event) {
   require id < @nodes.size
 
-  // Only an operator starts an override, or clears a report.
-  claim if has_no_override(old self) and event is not :force(_) { has_no_override(self) }
+  // Forcing a stuck system overrides that one, as the operator asked. No other event touches an
+  // override, wherever it is.
+  claim every other in 0..@nodes.size {
+    was = (old @nodes)[other]
+    if other == id and was.is_stuck() and event is :force(decision) {
+      @nodes[id].override == Override { decision, at: id } and @nodes[id].books == :ended(decision)
+    } else {
+      @nodes[other].override == was.override
+    }
+  }
+
+  // Only an operator clears a report.
   claim every system: SystemId {
     is_cleared(self, system) == is_cleared(old self, system) or event == :clear(system)
   }
@@ -121,6 +137,7 @@ pub fn Cluster.apply(edit self, id: SystemId, event: Event) {
 
 pub fn Cluster.move_oldest(edit self, fate: Fate) {
   // No message starts an override, or clears a report.
+  claim every id: SystemId { forced_at(self, id) == forced_at(old self, id) }
   claim if has_no_override(old self) { has_no_override(self) }
   claim every system: SystemId { is_cleared(self, system) == is_cleared(old self, system) }
 

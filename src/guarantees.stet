@@ -1,7 +1,7 @@
 // What's proved of a cluster at any moment, for any tree and after any events. The claims speak
 // only of what the firm can see: the tree, each system's books and the root's reports. Cluster's
 // own claims say what can't change from one moment to the next.
-import ./cluster { Cluster }
+import ./cluster { Cluster, forced_at }
 import ./invariants { backs_run }
 import ./messages { Decision }
 import ./payroll { SystemId, is_in_branch, root }
@@ -14,6 +14,19 @@ pub proof fn unforced_systems_agree(cluster: Cluster, a: SystemId, b: SystemId) 
 
   follows_root(cluster, a)
   follows_root(cluster, b)
+}
+
+// Each override that a system followed is one that an operator made, there or above it.
+pub proof fn override_has_a_source(cluster: Cluster, id: SystemId) {
+  require id < cluster.nodes.size
+  decreases id
+  claim if cluster.nodes[id].override is some(override) {
+    is_in_branch(cluster.tree, id, override.at)
+      and forced_at(cluster, override.at) == override.decision
+      and cluster.nodes[override.at].override == override
+  }
+
+  if cluster.tree.systems[id].parent is some(parent) { override_has_a_source(cluster, parent) }
 }
 
 // The root's books are the outcome: they're never forced, and they commit only after every system
@@ -90,16 +103,4 @@ proof fn reaches_root(cluster: Cluster, holder: SystemId, system: SystemId) {
   claim if cluster.nodes[holder].reports.has(system) { cluster.nodes[root].reports.has(system) }
 
   if cluster.tree.systems[holder].parent is some(parent) { reaches_root(cluster, parent, system) }
-}
-
-proof fn override_has_a_source(cluster: Cluster, id: SystemId) {
-  require id < cluster.nodes.size
-  decreases id
-  claim if cluster.nodes[id].override is some(override) {
-    override.at <= id
-      and is_in_branch(cluster.tree, id, override.at)
-      and cluster.nodes[override.at].override == override
-  }
-
-  if cluster.tree.systems[id].parent is some(parent) { override_has_a_source(cluster, parent) }
 }

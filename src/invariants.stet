@@ -129,7 +129,8 @@ pub spec fn takes_nothing_back(was: Node, now: Node) -> Bool {
 }
 
 // A system that has promised takes the outcome only from its parent, and otherwise only the root
-// can commit. An override comes from an operator or from the parent.
+// can commit. An override comes from an operator or from the parent, and a stuck system never
+// ignores its operator.
 pub spec fn decides_fairly(was: Node, now: Node, input: Input) -> Bool {
   is_outcome_fair = if now.outcome is some(outcome) and was.outcome is none {
     if now.has_promised {
@@ -143,9 +144,9 @@ pub spec fn decides_fairly(was: Node, now: Node, input: Input) -> Bool {
 
   is_override_fair = if now.override is some(override) and was.override is none {
     input == :request(:forced(override))
-      or (input == :event(:force(override.decision)) and override.at == now.id)
+      or (was.is_stuck() and input == :event(:force(override.decision)) and override.at == now.id)
   } else {
-    true
+    not (was.is_stuck() and input is :event(:force(_)))
   }
 
   is_outcome_fair and is_override_fair
@@ -195,6 +196,7 @@ pub spec fn fits_tree(tree: Tree, id: SystemId, node: Node) -> Bool {
     and node.id == id
     and node.postings.value == tree.systems[id].postings
     and is_consistent(node)
+    and (if node.override is some(override) { override.at <= id })
     and (every child: SystemId { not may_address(node, child) or is_child(tree, child, id) })
 }
 

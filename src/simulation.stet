@@ -49,6 +49,15 @@ fn height_of(tree: Tree) -> Int {
 }
 
 fn Simulation.take_step(edit self, step: Step) {
+  // The simulator forces a system or clears a report only where the scenario says so.
+  claim before Cluster.apply(_, id, event) {
+    match event {
+      :force(decision) => step == :act(id, :force(decision)) or step is :storm(_)
+      :clear(system) => step == :act(system, :clear)
+      :start | :retry | :give_up | :crash => true
+    }
+  }
+
   match step {
     :act(id, action) => @act(id, action)
     :wait(ticks) => for _ in 0..ticks { @tick() }
