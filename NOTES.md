@@ -12,7 +12,8 @@
 ## Rules that must always hold
 1. Unless an operator forces a decision, no system commits the run while another aborts it.
 2. A run commits only if every system agreed to it, and its outcome never changes.
-3. A branch drops out early only if it has no postings anywhere in it.
+3. A branch drops out early only if it has no postings anywhere in it. Such a branch does drop out,
+   unless it aborts first, and is sent no commit. The root never drops out, since it decides.
 4. Once contact returns, no system stays stuck, and every forced decision that contradicts the
    outcome is reported at the root.
 5. A report lists exactly the postings that ended the wrong way, so nobody repairs a good one.

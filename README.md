@@ -53,8 +53,9 @@ with `#` is a comment. The run starts at tick 1, and time passes only in `wait`,
 
 ## The protocol
 src/node.stet has the rules that each system follows.
-- Prepare travels down, and votes travel up. A branch with no postings votes `unchanged`, and hears
-  no more. A system that votes `yes` saves that first, and is stuck until it hears the outcome.
+- Prepare travels down, and votes travel up. A branch with no postings votes `unchanged`, and once
+  that vote arrives, it's left out. A system that votes `yes` saves that first, and is stuck until
+  it hears the outcome.
 - A commit is recorded until every child that voted `yes` has it. An abort isn't recorded, so a
   system with no record answers "abort".
 - A forced system ends its postings, but goes on asking for the outcome. It passes the override down
@@ -70,7 +71,8 @@ systems crash, time out or are forced. The claims are in src/guarantees.stet and
   many others there are. Forcing a stuck system always takes effect. The simulator forces a system
   only for a `force` or a `storm`, and clears a report only for a `clear` that names it.
 - The run commits only if every system voted for it. Once a system has ended, that never changes.
-- Only a branch with no postings anywhere in it drops out.
+- Only a branch with no postings anywhere in it drops out. Every such branch below the root does
+  drop out as it votes, unless it aborts first. It's never stuck, and is sent no commit or override.
 - Once the run has settled, every system that ended against the outcome has been reported at the root.
 - A report has all of its system's postings and no others. That system did follow the override that
   the report names, which was made at that system or at one above it, and the run didn't end that way.

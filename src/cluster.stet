@@ -1,7 +1,7 @@
 // Every system of a tree, and the messages between them. It has no clock and makes no choices: its
 // caller picks each event, so it can go through every order of deliveries, losses and crashes.
 import ./induction
-import ./invariants { is_genuine, is_genuine_input, is_sound }
+import ./invariants { is_genuine, is_genuine_input, is_sound, only_changed_branches_promise }
 import ./messages { Decision, Message, Override, Report }
 import ./node { Event, Input, Node }
 import ./payroll { SystemId, Tree, root }
@@ -19,6 +19,7 @@ pub type Cluster {
   pub readonly in_flight: Deque<Message> = Deque(),
 }
   claim is_sound(@tree, @nodes)
+  claim only_changed_branches_promise(@tree, @nodes)
   claim every message in @in_flight { is_genuine(@tree, @nodes, message) }
   // The tree stays as it is, and so do books that have ended. A report at the root is never lost
   // or changed, and one that was cleared stays cleared.
@@ -156,6 +157,7 @@ fn Cluster.hand_to(edit self, id: SystemId, input: Input) {
   spec before = @nodes
   sent = @nodes[id].handle(input)
   proof induction.stays_sound(@tree, before, @nodes, id, input)
+  proof induction.promises_stay_needed(@tree, before, @nodes, id, input)
   send(edit @in_flight, sent)
 }
 

@@ -86,6 +86,26 @@ test "with no faults, a run commits without a retry" (seed: u32) {
   expect cluster.is_settled() and cluster.nodes[root].books == :ended(:commit)
 }
 
+test "with no faults, an unchanged branch exchanges only a prepare and a vote" (seed: u32) {
+  var rng = random.new(seed)
+  var cluster = Cluster.new(random_tree(edit rng))
+  var changed = Set.of([root]), messages_by_link = Map<SystemId, Int>()
+  for id, system in cluster.tree.systems {
+    if not system.postings.is_empty() { changed.extend(path_to_root(cluster.tree, id)) }
+  }
+
+  cluster.apply(root, :start)
+  while cluster.in_flight.first() is some(:down(child, _) | :up(child, _)) {
+    messages_by_link.increment(child)
+    cluster.move_oldest(:deliver)
+  }
+
+  for id in 1..cluster.nodes.size {
+    expect (cluster.nodes[id].books is :untouched) == not changed.has(id)
+    expect messages_by_link.get(id) == if changed.has(id) { 4 } else { 2 }
+  }
+}
+
 test "once contact returns, the root lists exactly the books that ended the wrong way" (seed: u32) {
   var rng = random.new(seed), wrong_outcomes = Set<node.Books>()
   for _ in 0..300 {

@@ -4,7 +4,7 @@
 import ./cluster { Cluster, forced_at }
 import ./invariants { backs_run }
 import ./messages { Decision }
-import ./payroll { SystemId, is_in_branch, root }
+import ./payroll { SystemId, is_in_branch, is_unchanged_branch, root }
 
 // Two systems that followed no override never end differently, whatever was forced elsewhere.
 pub proof fn unforced_systems_agree(cluster: Cluster, a: SystemId, b: SystemId) {
@@ -48,6 +48,21 @@ pub proof fn only_unchanged_branches_drop_out(cluster: Cluster, id: SystemId) {
   claim every child, system in cluster.tree.systems {
     if system.parent == id { cluster.nodes[child].books is :untouched }
   }
+}
+
+// A branch with no postings is never stuck or forced. It drops out as it votes, unless it aborts
+// first, so it has dropped out of any run that commits. No commit or override is ever sent to it.
+pub proof fn unchanged_branches_drop_out(cluster: Cluster, id: SystemId) {
+  require root < id < cluster.nodes.size and is_unchanged_branch(cluster.tree, id)
+  claim not cluster.nodes[id].is_stuck() and cluster.nodes[id].override is none
+  claim if cluster.nodes[id].has_voted() { cluster.nodes[id].books is :untouched | :ended(:abort) }
+
+  claim if cluster.nodes[root].books == :ended(:commit) { cluster.nodes[id].books is :untouched }
+  claim every message in cluster.in_flight {
+    if message is :down(child, :outcome(:commit) | :forced(_)) { child != id }
+  }
+
+  commit_is_unanimous(cluster, id)
 }
 
 // Once the run has settled, each system ended as the root did, or dropped out, or is reported.

@@ -1,16 +1,17 @@
 // Proves that the invariants hold at the start, and after any input to any system.
 import ./invariants {
   are_in_step, fits_tree, is_child, is_consistent, is_genuine, is_genuine_input, is_sound,
-  may_become, may_send, stands_by_request,
+  may_become, may_send, only_changed_branches_promise, stands_by_request,
 }
 import ./messages { Message }
 import ./node { Input, Node }
-import ./payroll { SystemId, Tree, root }
+import ./payroll { SystemId, Tree, is_in_branch, is_unchanged_branch, root }
 
 // A system to which nothing has happened yet.
 pub spec fn is_fresh(tree: Tree, id: SystemId, node: Node) -> Bool {
   fits_tree(tree, id, node)
     and node.phase is :working
+    and node.participants.is_empty()
     and node.reports.is_empty()
     and (every child: SystemId { node.awaited.has(child) == is_child(tree, child, id) })
 }
@@ -50,4 +51,43 @@ proof fn child_stays_in_step(parent: Node, was: Node, now: Node, input: Input) {
   require are_in_step(parent, was) and may_become(was, now, input)
   require if input is :request(request) { stands_by_request(parent, request) }
   claim are_in_step(parent, now)
+}
+
+// A new promise rests on the system's own postings, or on a child's promise.
+pub proof fn promises_stay_needed(
+  tree: Tree,
+  was: [Node],
+  now: [Node],
+  id: SystemId,
+  input: Input,
+) {
+  require is_sound(tree, now) and only_changed_branches_promise(tree, was)
+  require id < was.size and now.size == was.size
+  require every other in 0..was.size { other == id or identical(now[other], was[other]) }
+  require may_become(was[id], now[id], input)
+  claim only_changed_branches_promise(tree, now)
+
+  if now[id].has_promised and not was[id].has_promised {
+    prove is_in_branch(tree, id, id)
+    if now[id].participants.keys().first() is some(child) {
+      prove is_child(tree, child, id) and was[child].has_promised
+      prove every below in 0..now.size {
+        if is_in_branch(tree, below, child) { is_in_branch(tree, below, id) }
+      } by {
+        branches_nest(tree, below, child, id)
+      }
+    }
+  }
+}
+
+proof fn branches_nest(tree: Tree, id: SystemId, child: SystemId, top: SystemId) {
+  require is_child(tree, child, top) and is_in_branch(tree, id, child)
+  decreases id
+  claim is_in_branch(tree, id, top)
+
+  prove is_in_branch(tree, top, top)
+
+  if id != child and tree.systems[id].parent is some(parent) {
+    branches_nest(tree, parent, child, top)
+  }
 }

@@ -2,7 +2,7 @@
 // these facts. None of this is built into the program.
 import ./messages { Decision, Message, Reply, Report, Request }
 import ./node { Input, Node }
-import ./payroll { SystemId, Tree, root }
+import ./payroll { SystemId, Tree, is_unchanged_branch, root }
 
 // One system
 
@@ -83,12 +83,17 @@ pub spec fn stands_by_request(sender: Node, request: Request) -> Bool {
 
 pub spec fn stands_by_reply(sender: Node, reply: Reply) -> Bool {
   match reply {
-    :vote(:yes) => sender.has_promised
+    :vote(:yes) | :inquiry => sender.has_promised
     :vote(:unchanged) => sender.books is :untouched
-    :vote(:no) | :inquiry => true
+    :vote(:no) => true
     :committed => sender.phase is :committing | :no_record
     :report(report) => sender.reports.get(report.system) == report
   }
+}
+
+// Only a system that voted `yes` has any use for these.
+pub spec fn is_for_participants(request: Request) -> Bool {
+  request is :outcome(:commit) | :forced(_)
 }
 
 // An input that a system can really get: the root has no parent, and nobody else is the first to
@@ -107,6 +112,9 @@ pub spec fn may_send(was: Node, now: Node, input: Input, message: Message) -> Bo
     :up(child, reply) => child == now.id and child != root and stands_by_reply(now, reply)
     :down(child, request) => stands_by_request(now, request)
       and (may_address(was, child) or (input is :reply(sender, _) and sender == child))
+      and (if is_for_participants(request) {
+        now.participants.has(child) or input == :reply(child, :inquiry)
+      })
   }
 }
 
@@ -115,6 +123,7 @@ pub spec fn may_become(was: Node, now: Node, input: Input) -> Bool {
   takes_nothing_back(was, now)
     and decides_fairly(was, now, input)
     and counts_fairly(was, now, input)
+    and stays_in_for_a_reason(was, now, input)
     and keeps_reports(was, now, input)
 }
 
@@ -167,6 +176,17 @@ pub spec fn counts_fairly(was: Node, now: Node, input: Input) -> Bool {
   }
 }
 
+// A system votes `yes` only for postings of its own, or for a child that voted `yes`.
+pub spec fn stays_in_for_a_reason(was: Node, now: Node, input: Input) -> Bool {
+  (was.has_promised
+      or not now.has_promised
+      or not now.postings.value.is_empty()
+      or not now.participants.is_empty())
+    and (every child in now.participants {
+      was.participants.has(child) or input == :reply(child, :vote(:yes))
+    })
+}
+
 // No report is made up, changed or opened again, and one is closed only by its receipt, or at the
 // root by an operator.
 pub spec fn keeps_reports(was: Node, now: Node, input: Input) -> Bool {
@@ -208,6 +228,7 @@ pub spec fn are_in_step(parent: Node, child: Node) -> Bool {
     or (child.phase is :in_doubt and parent.participants.has(child.id))
 
   (not counts_on(parent, child.id) or is_accounted_for)
+    and (not parent.participants.has(child.id) or child.has_promised)
     and (child.outcome != Decision.commit or parent.outcome == Decision.commit)
     and (not child.has_promised
       or child.outcome != Decision.abort
@@ -236,6 +257,12 @@ pub spec fn is_sound(tree: Tree, nodes: [Node]) -> Bool {
     })
 }
 
+pub spec fn only_changed_branches_promise(tree: Tree, nodes: [Node]) -> Bool {
+  every id in 0..tree.systems.size {
+    if id < nodes.size and nodes[id].has_promised { not is_unchanged_branch(tree, id) }
+  }
+}
+
 // The message is on a real link, and its sender still stands by it.
 pub spec fn is_genuine(tree: Tree, nodes: [Node], message: Message) -> Bool {
   match message {
@@ -243,6 +270,7 @@ pub spec fn is_genuine(tree: Tree, nodes: [Node], message: Message) -> Bool {
       and tree.systems[child].parent is some(parent)
       and parent < nodes.size
       and stands_by_request(nodes[parent], request)
+      and (if is_for_participants(request) { child < nodes.size and nodes[child].has_promised })
     :up(child, reply) => root < child < nodes.size and stands_by_reply(nodes[child], reply)
   }
 }

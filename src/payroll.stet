@@ -39,3 +39,9 @@ pub spec fn is_in_branch(tree: Tree, id: SystemId, top: SystemId) -> Bool {
   if id >= tree.systems.size { return false }
   id == top or (tree.systems[id].parent is some(parent) and is_in_branch(tree, parent, top))
 }
+
+pub spec fn is_unchanged_branch(tree: Tree, top: SystemId) -> Bool {
+  every id, system in tree.systems {
+    if is_in_branch(tree, id, top) { system.postings.is_empty() }
+  }
+}
