@@ -11,7 +11,8 @@
 
 ## Rules that must always hold
 1. Unless an operator forces a decision, no system commits the run while another aborts it.
-2. A run commits only if every system agreed to it, and its outcome never changes.
+2. A run commits only if every system agreed to it, and its outcome never changes. It aborts only if
+   some system crashes, rejects it or times out.
 3. A branch drops out early only if it has no postings anywhere in it. Such a branch does drop out,
    unless it aborts first, and is sent no commit. The root never drops out, since it decides.
 4. Once contact returns, no system stays stuck, and every forced decision that contradicts the

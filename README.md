@@ -71,6 +71,7 @@ systems crash, time out or are forced. The claims are in src/guarantees.stet and
   many others there are. Forcing a stuck system always takes effect. The simulator forces a system
   only for a `force` or a `storm`, and clears a report only for a `clear` that names it.
 - The run commits only if every system voted for it. Once a system has ended, that never changes.
+- The run aborts only if some system crashes, rejects it or times out.
 - Only a branch with no postings anywhere in it drops out. Every such branch below the root does
   drop out as it votes, unless it aborts first. It's never stuck, and is sent no commit or override.
 - Once the run has settled, every system that ended against the outcome has been reported at the root.

@@ -1,7 +1,9 @@
 // Every system of a tree, and the messages between them. It has no clock and makes no choices: its
 // caller picks each event, so it can go through every order of deliveries, losses and crashes.
 import ./induction
-import ./invariants { is_genuine, is_genuine_input, is_sound, only_changed_branches_promise }
+import ./invariants {
+  is_genuine, is_genuine_input, is_sound, is_untroubled, only_changed_branches_promise,
+}
 import ./messages { Decision, Message, Override, Report }
 import ./node { Event, Input, Node }
 import ./payroll { SystemId, Tree, root }
@@ -50,6 +52,11 @@ pub spec fn forced_at(cluster: Cluster, id: SystemId) -> Decision? {
   if override.at == id { override.decision } else { none }
 }
 
+// True until some system crashes or gives up, and often after that too.
+pub spec fn has_had_no_trouble(cluster: Cluster) -> Bool {
+  every node in cluster.nodes { is_untroubled(node) }
+}
+
 spec fn has_no_override(cluster: Cluster) -> Bool {
   every node in cluster.nodes { node.override is none }
 }
@@ -57,6 +64,7 @@ spec fn has_no_override(cluster: Cluster) -> Bool {
 pub fn Cluster.new(take tree: Tree) -> Cluster {
   claim result.tree == old tree
     and has_no_override(result)
+    and has_had_no_trouble(result)
     and result.nodes[root].reports.is_empty()
 
   var children = List.filled(tree.systems.size, Set<SystemId>())
@@ -133,6 +141,10 @@ pub fn Cluster.apply(edit self, id: SystemId, event: Event) {
     is_cleared(self, system) == is_cleared(old self, system) or event == :clear(system)
   }
 
+  claim if has_had_no_trouble(old self) and event is not (:crash | :give_up) {
+    has_had_no_trouble(self)
+  }
+
   @hand_to(id, :event(event))
 }
 
@@ -141,6 +153,9 @@ pub fn Cluster.move_oldest(edit self, fate: Fate) {
   claim every id: SystemId { forced_at(self, id) == forced_at(old self, id) }
   claim if has_no_override(old self) { has_no_override(self) }
   claim every system: SystemId { is_cleared(self, system) == is_cleared(old self, system) }
+
+  // Nor does losing, delaying or repeating one abort the run.
+  claim if has_had_no_trouble(old self) { has_had_no_trouble(self) }
 
   message = @in_flight.pop_front() else return
   if fate is :duplicate | :delay { @in_flight.push_back(message) }
@@ -158,6 +173,7 @@ fn Cluster.hand_to(edit self, id: SystemId, input: Input) {
   sent = @nodes[id].handle(input)
   proof induction.stays_sound(@tree, before, @nodes, id, input)
   proof induction.promises_stay_needed(@tree, before, @nodes, id, input)
+  proof induction.no_message_starts_trouble(@tree, before, @nodes[id], id, input)
   send(edit @in_flight, sent)
 }
 

@@ -1,7 +1,7 @@
 // What's proved of a cluster at any moment, for any tree and after any events. The claims speak
 // only of what the firm can see: the tree, each system's books and the root's reports. Cluster's
 // own claims say what can't change from one moment to the next.
-import ./cluster { Cluster, forced_at }
+import ./cluster { Cluster, forced_at, has_had_no_trouble }
 import ./invariants { backs_run }
 import ./messages { Decision }
 import ./payroll { SystemId, is_in_branch, is_unchanged_branch, root }
@@ -39,6 +39,13 @@ pub proof fn commit_is_unanimous(cluster: Cluster, id: SystemId) {
   }
 
   follows_root(cluster, id)
+}
+
+// Systems that always aborted would keep the other guarantees, but not this one.
+pub proof fn only_trouble_aborts(cluster: Cluster, id: SystemId) {
+  require id < cluster.nodes.size and has_had_no_trouble(cluster)
+  claim cluster.nodes[id].books != :ended(:abort) or cluster.nodes[id].override is not none
+  claim if cluster.is_settled() { cluster.nodes[root].books == :ended(:commit) }
 }
 
 // A system that dropped out has no postings, and its children have dropped out too.

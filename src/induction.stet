@@ -1,7 +1,7 @@
 // Proves that the invariants hold at the start, and after any input to any system.
 import ./invariants {
   are_in_step, fits_tree, is_child, is_consistent, is_genuine, is_genuine_input, is_sound,
-  may_become, may_send, only_changed_branches_promise, stands_by_request,
+  is_untroubled, may_become, may_send, only_changed_branches_promise, stands_by_request,
 }
 import ./messages { Message }
 import ./node { Input, Node }
@@ -89,5 +89,21 @@ proof fn branches_nest(tree: Tree, id: SystemId, child: SystemId, top: SystemId)
 
   if id != child and tree.systems[id].parent is some(parent) {
     branches_nest(tree, parent, child, top)
+  }
+}
+
+// Without any trouble, a `no` or an "abort" can only be a late answer from a system that has
+// committed and forgotten the run. By then, its receiver is past acting on it.
+pub proof fn no_message_starts_trouble(
+  tree: Tree,
+  was: [Node],
+  now: Node,
+  id: SystemId,
+  input: Input,
+) {
+  require is_sound(tree, was) and id < was.size and is_genuine_input(tree, was, id, input)
+  require may_become(was[id], now, input)
+  claim if was.all(node => is_untroubled(node)) and input is not :event(:give_up | :crash) {
+    is_untroubled(now)
   }
 }

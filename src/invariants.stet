@@ -24,6 +24,11 @@ pub spec fn has_closed(node: Node, system: SystemId) -> Bool {
   node.reports.has(system) and not node.open_reports.has(system)
 }
 
+// It hasn't aborted, or forgotten that it dropped out, so it would never vote `no`.
+pub spec fn is_untroubled(node: Node) -> Bool {
+  node.phase is not :no_record or node.outcome == Decision.commit
+}
+
 // The parts of one system's state agree with each other.
 pub spec fn is_consistent(node: Node) -> Bool {
   fits_phase(node) and fits_books(node) and fits_reports(node)
@@ -85,7 +90,7 @@ pub spec fn stands_by_reply(sender: Node, reply: Reply) -> Bool {
   match reply {
     :vote(:yes) | :inquiry => sender.has_promised
     :vote(:unchanged) => sender.books is :untouched
-    :vote(:no) => true
+    :vote(:no) => sender.phase is :no_record
     :committed => sender.phase is :committing | :no_record
     :report(report) => sender.reports.get(report.system) == report
   }
@@ -124,6 +129,7 @@ pub spec fn may_become(was: Node, now: Node, input: Input) -> Bool {
     and decides_fairly(was, now, input)
     and counts_fairly(was, now, input)
     and stays_in_for_a_reason(was, now, input)
+    and aborts_for_a_reason(was, now, input)
     and keeps_reports(was, now, input)
 }
 
@@ -185,6 +191,16 @@ pub spec fn stays_in_for_a_reason(was: Node, now: Node, input: Input) -> Bool {
     and (every child in now.participants {
       was.participants.has(child) or input == :reply(child, :vote(:yes))
     })
+}
+
+pub spec fn aborts_for_a_reason(was: Node, now: Node, input: Input) -> Bool {
+  if is_untroubled(now) or not is_untroubled(was) { return true }
+  match input {
+    :event(:give_up | :crash) => true
+    :reply(_, :vote(:no)) => was.phase is :polling
+    :request(:outcome(:abort)) => was.phase is :working | :polling | :in_doubt
+    else => false
+  }
 }
 
 // No report is made up, changed or opened again, and one is closed only by its receipt, or at the
