@@ -39,7 +39,7 @@ pub spec fn fits_phase(node: Node) -> Bool {
     :working | :polling => node.books is :pending and not node.has_promised
     :dropped_out => node.books is :untouched and node.participants.is_empty()
     :in_doubt => node.has_promised and node.outcome is none
-    :committing => node.outcome == Decision.commit
+    :committing => node.outcome == Decision.commit and not node.participants.is_empty()
     :no_record =>
       node.participants.is_empty() and (node.outcome is not none or node.books is :untouched)
   }

@@ -5,6 +5,7 @@
 import ./invariants { can_receive, is_consistent, may_become, may_send }
 import ./messages { Decision, Message, Override, Reply, Report, Request, Vote }
 import ./payroll { Posting, SystemId, root }
+import ./progress { answer_to, is_waiting_for, next_question, work_left }
 
 pub type Phase =
   | working      // it hasn't been asked to prepare
@@ -65,6 +66,16 @@ pub fn Node.handle(edit self, input: Input) -> List<Message> {
   claim is_consistent(self)
   claim may_become(old self, self, input)
   claim every message in result { may_send(old self, self, input, message) }
+
+  // It never goes in circles, ignores what it's waiting for, or fails to ask or to answer.
+  claim work_left(self) < work_left(old self) or identical(self, old self)
+  claim if is_waiting_for(old self, input) { work_left(self) < work_left(old self) }
+  claim if answer_to(old self, input) is some(answer) { result.has(answer) }
+  claim if input == :event(:retry) and next_question(self) is some(question) {
+    result.has(question)
+  }
+
+  claim if input == :event(:give_up) { @has_voted() }
 
   match input {
     :request(request) => return @on_request(request)
