@@ -7,6 +7,9 @@ import ./invariants {
 import ./messages { Decision, Message, Override, Report }
 import ./node { Event, Input, Node }
 import ./payroll { SystemId, Tree, root }
+import ./progress {
+  answer_to, has_advanced, has_asked, has_delivered, is_waiting_for, next_question,
+}
 
 // What the network does with the oldest message that's in flight.
 pub type Fate =
@@ -23,14 +26,15 @@ pub type Cluster {
   claim is_sound(@tree, @nodes)
   claim only_changed_branches_promise(@tree, @nodes)
   claim every message in @in_flight { is_genuine(@tree, @nodes, message) }
-  // The tree stays as it is, and so do books that have ended. A report at the root is never lost
-  // or changed, and one that was cleared stays cleared.
+  // The tree stays as it is, and so do books that have ended. No vote is taken back. A report at
+  // the root is never lost or changed, and one that was cleared stays cleared.
   claim every method { is_later(old self, self) }
 
 spec fn is_later(was: Cluster, now: Cluster) -> Bool {
   now.tree == was.tree
     and (every id in 0..was.nodes.size {
-      was.nodes[id].books is :pending or now.nodes[id].books == was.nodes[id].books
+      (was.nodes[id].books is :pending or now.nodes[id].books == was.nodes[id].books)
+        and (not was.nodes[id].has_voted() or now.nodes[id].has_voted())
     })
     and (every system: SystemId {
       if was.nodes[root].reports.get(system) is some(report) {
@@ -145,6 +149,10 @@ pub fn Cluster.apply(edit self, id: SystemId, event: Event) {
     has_had_no_trouble(self)
   }
 
+  claim has_delivered(old self, self, 0)
+  claim if event is :retry { has_advanced(old self, self) or has_asked(self, id) }
+  claim if event is :give_up { @nodes[id].has_voted() }
+
   @hand_to(id, :event(event))
 }
 
@@ -157,6 +165,8 @@ pub fn Cluster.move_oldest(edit self, fate: Fate) {
   // Nor does losing, delaying or repeating one abort the run.
   claim if has_had_no_trouble(old self) { has_had_no_trouble(self) }
 
+  claim if fate is :deliver and not (old @in_flight).is_empty() { has_delivered(old self, self, 1) }
+
   message = @in_flight.pop_front() else return
   if fate is :duplicate | :delay { @in_flight.push_back(message) }
   if fate is :delay | :lose { return }
@@ -168,6 +178,11 @@ pub fn Cluster.move_oldest(edit self, fate: Fate) {
 
 fn Cluster.hand_to(edit self, id: SystemId, input: Input) {
   proved require id < @nodes.size and is_genuine_input(@tree, @nodes, id, input)
+  claim has_advanced(old self, self) or identical(@nodes, old @nodes)
+  claim if is_waiting_for((old @nodes)[id], input) { has_advanced(old self, self) }
+  claim (old @in_flight).items().is_prefix_of(@in_flight.items())
+  claim if answer_to((old @nodes)[id], input) is some(answer) { @in_flight.items().has(answer) }
+  claim if input == :event(:retry) { has_asked(self, id) }
 
   spec before = @nodes
   sent = @nodes[id].handle(input)

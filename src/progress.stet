@@ -1,9 +1,10 @@
 // Why a run can't go on for ever: every change to a system uses up some of a finite amount of work,
 // and a system that isn't settled keeps asking a question whose answer will change it. None of this
 // is built into the program.
+import ./cluster { Cluster }
 import ./messages { Message }
 import ./node { Input, Node, Phase }
-import ./payroll { root }
+import ./payroll { SystemId, Tree, root }
 
 // One system
 
@@ -58,5 +59,107 @@ pub spec fn is_waiting_for(node: Node, input: Input) -> Bool {
     :request(:receipt(system)) => node.id != root and node.open_reports.has(system)
     :reply(child, :committed) => node.phase is :committing and node.participants.has(child)
     else => false
+  }
+}
+
+// The whole tree
+
+// No system can save more than one report about each, so the allowance keeps this from going
+// below 0.
+pub spec fn total_work(nodes: [Node]) -> Int {
+  nodes.sum(node => work_left(node)) + 2 * nodes.size * nodes.size
+}
+
+pub spec fn has_advanced(was: Cluster, now: Cluster) -> Bool {
+  total_work(now.nodes) < total_work(was.nodes)
+}
+
+spec fn receiver_of(tree: Tree, nodes: [Node], message: Message) -> Node? {
+  match message {
+    :down(child, _) => nodes.get(child)
+    :up(child, _) => nodes.get(try tree.systems.get(child)?.parent)
+  }
+}
+
+spec fn input_of(message: Message) -> Input {
+  match message {
+    :down(_, request) => :request(request)
+    :up(child, reply) => :reply(child, reply)
+  }
+}
+
+// Its receiver is waiting for it.
+pub spec fn is_answer(tree: Tree, nodes: [Node], message: Message) -> Bool {
+  receiver_of(tree, nodes, message) is some(node) and is_waiting_for(node, input_of(message))
+}
+
+// Its receiver will send back an answer.
+pub spec fn is_question(tree: Tree, nodes: [Node], message: Message) -> Bool {
+  receiver_of(tree, nodes, message) is some(node)
+    and answer_to(node, input_of(message)) is some(answer)
+    and is_answer(tree, nodes, answer)
+}
+
+pub spec fn has_answer(cluster: Cluster) -> Bool {
+  any message in cluster.in_flight.items() { is_answer(cluster.tree, cluster.nodes, message) }
+}
+
+pub spec fn has_question(cluster: Cluster) -> Bool {
+  any message in cluster.in_flight.items() { is_question(cluster.tree, cluster.nodes, message) }
+}
+
+// The oldest `count` messages have arrived, and no other has been lost. Unless that got some work
+// done, none of them was an answer, and any question among them has had its answer sent.
+pub spec fn has_delivered(was: Cluster, now: Cluster, count: Int) -> Bool {
+  messages = was.in_flight.items()
+  has_advanced(was, now)
+    or (identical(now.nodes, was.nodes)
+      and 0 <= count <= messages.size
+      and messages[count..].is_prefix_of(now.in_flight.items())
+      and (every at in 0..count {
+        not is_answer(was.tree, was.nodes, messages[at])
+          and (not is_question(was.tree, was.nodes, messages[at]) or has_answer(now))
+      }))
+}
+
+// The system has its next question in flight, if it has one.
+pub spec fn has_asked(cluster: Cluster, id: SystemId) -> Bool {
+  if cluster.nodes.get(id) is some(node) and next_question(node) is some(question) {
+    cluster.in_flight.items().has(question)
+  } else {
+    true
+  }
+}
+
+pub spec fn have_all_voted(cluster: Cluster) -> Bool {
+  every node in cluster.nodes { node.has_voted() }
+}
+
+pub proof fn work_is_finite(cluster: Cluster) {
+  claim total_work(cluster.nodes) >= 0
+
+  size = cluster.nodes.size
+  prove every id in 0..size { cluster.nodes[id].reports.size <= size } by {
+    pigeonhole_in_range(cluster.nodes[id].reports.keys(), system => system, 0, size)
+  }
+
+  sum_le(cluster.nodes, _ => -2 * size, node => work_left(node))
+}
+
+// There's no deadlock. The highest system that isn't settled has a parent that is, which can tell
+// it the outcome, and children that have promised, which can confirm a commit.
+pub proof fn someone_has_a_question(cluster: Cluster, id: SystemId) {
+  require id < cluster.nodes.size and not cluster.nodes[id].is_settled()
+  require have_all_voted(cluster)
+  require every other in 0..cluster.nodes.size { has_asked(cluster, other) }
+  decreases id
+  claim has_question(cluster)
+
+  if cluster.tree.systems[id].parent is some(parent) and not cluster.nodes[parent].is_settled() {
+    someone_has_a_question(cluster, parent)
+  } else {
+    prove has_asked(cluster, id)
+    prove next_question(cluster.nodes[id]) is some(question)
+      and is_question(cluster.tree, cluster.nodes, question)
   }
 }
