@@ -74,6 +74,9 @@ systems crash, time out or are forced. The claims are in src/guarantees.stet and
 - The run aborts only if some system crashes, rejects it or times out.
 - Only a branch with no postings anywhere in it drops out. Every such branch below the root does
   drop out as it votes, unless it aborts first. It's never stuck, and is sent no commit or override.
+- Whatever has gone before, `recover` ends with the run settled, and can't panic short of 2^63
+  ticks. Every other step ends too. These claims are in src/simulation.stet, and
+  src/progress.stet has the argument.
 - Once the run has settled, every system that ended against the outcome has been reported at the root.
 - A report has all of its system's postings and no others. That system did follow the override that
   the report names, which was made at that system or at one above it, and the run didn't end that way.
@@ -83,7 +86,6 @@ The proofs take it that a system saves what one event changes all at once, that 
 and that messages aren't forged or corrupted.
 
 ## What's only tested
-- That the run does settle once contact returns, and commits if nothing goes wrong. Random trees
-  are put through random faults and overrides to check this.
+- How soon a run settles once contact returns, and that a run with no faults beats the deadline.
 - Reading a scenario, the simulator's clock and faults, the printed list and the exit codes. The
   largest test has 10,101 systems and 200,000 postings.

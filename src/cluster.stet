@@ -165,6 +165,7 @@ pub fn Cluster.move_oldest(edit self, fate: Fate) {
   // Nor does losing, delaying or repeating one abort the run.
   claim if has_had_no_trouble(old self) { has_had_no_trouble(self) }
 
+  claim @in_flight.size >= (old @in_flight).size - 1
   claim if fate is :deliver and not (old @in_flight).is_empty() { has_delivered(old self, self, 1) }
 
   message = @in_flight.pop_front() else return

@@ -146,9 +146,22 @@ pub proof fn work_is_finite(cluster: Cluster) {
   sum_le(cluster.nodes, _ => -2 * size, node => work_left(node))
 }
 
-// There's no deadlock. The highest system that isn't settled has a parent that is, which can tell
+pub proof fn has_no_deadlock(cluster: Cluster) {
+  claim if have_all_voted(cluster)
+      and (every id in 0..cluster.nodes.size { has_asked(cluster, id) }) {
+    cluster.is_settled() or has_question(cluster)
+  }
+
+  if have_all_voted(cluster)
+      and (every id in 0..cluster.nodes.size { has_asked(cluster, id) })
+      and cluster.nodes.find_where(node => not node.is_settled()) is some(id) {
+    someone_has_a_question(cluster, id)
+  }
+}
+
+// The highest system that isn't settled has a parent that is, which can tell
 // it the outcome, and children that have promised, which can confirm a commit.
-pub proof fn someone_has_a_question(cluster: Cluster, id: SystemId) {
+proof fn someone_has_a_question(cluster: Cluster, id: SystemId) {
   require id < cluster.nodes.size and not cluster.nodes[id].is_settled()
   require have_all_voted(cluster)
   require every other in 0..cluster.nodes.size { has_asked(cluster, other) }
@@ -162,4 +175,12 @@ pub proof fn someone_has_a_question(cluster: Cluster, id: SystemId) {
     prove next_question(cluster.nodes[id]) is some(question)
       and is_question(cluster.tree, cluster.nodes, question)
   }
+}
+
+pub proof fn deliveries_add_up(first: Cluster, second: Cluster, third: Cluster, count: Int) {
+  require first.tree == second.tree and second.tree == third.tree
+  require 0 <= count < first.in_flight.size and has_delivered(first, second, count)
+  require total_work(third.nodes) <= total_work(second.nodes)
+  require second.in_flight.is_empty() or has_delivered(second, third, 1)
+  claim has_delivered(first, third, count + 1)
 }

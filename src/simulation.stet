@@ -2,8 +2,12 @@
 // cut and systems that are down. A message takes one tick to cross a link.
 import random
 import ./cluster { Cluster, Fate }
+import ./invariants { is_genuine }
 import ./messages { Message }
 import ./payroll { SystemId, Tree, root }
+import ./progress {
+  has_advanced, has_answer, has_asked, has_delivered, has_question, have_all_voted, total_work,
+}
 import ./scenario { Action, Fault, Percent, Scenario, Step }
 import ./summary
 
@@ -23,6 +27,27 @@ pub type Simulation {
   faults: Map<Fault, Percent> = Map(),
   rng: random.Rng,
   is_traced: Bool,
+}
+  claim every method { @cluster.tree == (old @cluster).tree }
+  claim every method { not have_all_voted(old @cluster) or have_all_voted(@cluster) }
+
+// From the deadline on, every system has voted or aborted.
+spec fn keeps_deadline(simulation: Simulation) -> Bool {
+  simulation.now >= 0
+    and simulation.voting_deadline > 1
+    and (simulation.now < simulation.voting_deadline or have_all_voted(simulation.cluster))
+}
+
+spec fn has_contact(simulation: Simulation) -> Bool {
+  simulation.down.is_empty() and simulation.cut_off.is_empty() and simulation.faults.is_empty()
+}
+
+// With contact, the most ticks that can pass before an unsettled run gets some work done: the next
+// retry sends a question, and the question and its answer take a tick each.
+spec fn ticks_to_progress(simulation: Simulation) -> Int {
+  if has_answer(simulation.cluster) { return 1 }
+  if has_question(simulation.cluster) { return 2 }
+  2 + ticks_between_retries - simulation.now % ticks_between_retries
 }
 
 // The same scenario and seed always play out the same way.
@@ -49,6 +74,10 @@ fn height_of(tree: Tree) -> Int {
 }
 
 fn Simulation.take_step(edit self, step: Step) {
+  proved require keeps_deadline(self)
+  claim keeps_deadline(self)
+  claim terminates
+
   // The simulator forces a system or clears a report only where the scenario says so.
   claim before Cluster.apply(_, id, event) {
     match event {
@@ -61,8 +90,13 @@ fn Simulation.take_step(edit self, step: Step) {
   match step {
     :act(id, action) => @act(id, action)
     :wait(ticks) => for _ in 0..ticks { @tick() }
-    // This ends by the voting deadline, when every system that hasn't voted aborts.
-    :wait_for(id) => while not @cluster.nodes[id].has_voted() { @tick() }
+    // At the voting deadline, every system that hasn't voted aborts.
+    :wait_for(id) => while not @cluster.nodes[id].has_voted() {
+      invariant keeps_deadline(self)
+      decreases @voting_deadline - @now
+
+      @tick()
+    }
     :set_fault(fault, percent) => {
       @log("the network will {fault} {percent}% of messages")
       @faults[fault] = percent
@@ -148,33 +182,98 @@ fn Simulation.disturb(edit self) {
 }
 
 fn Simulation.recover(edit self) {
+  proved require keeps_deadline(self)
+  claim keeps_deadline(self)
+
+  // Whatever has gone before, the run settles once contact returns.
+  claim terminates
+  claim never panics except [clock_overflows]
+  claim @cluster.is_settled()
+
   @log("contact returns everywhere")
   @down.clear()
   @cut_off.clear()
   @faults.clear()
-  while not @cluster.is_settled() { @tick() }
+  while not @cluster.is_settled() {
+    invariant keeps_deadline(self) and has_contact(self)
+    decreases (max(@voting_deadline - @now, 0), total_work(@cluster.nodes), ticks_to_progress(self))
+
+    proof progress.work_is_finite(@cluster)
+    spec before = self
+    @tick()
+    proof progress.work_is_finite(@cluster)
+    prove @voting_deadline == before.voting_deadline
+  }
+
   @log("the run has settled")
 }
 
 fn Simulation.tick(edit self) {
-  @now += 1
-  for _ in 0..@cluster.in_flight.size {
+  proved require keeps_deadline(self)
+  claim keeps_deadline(self) and @now == old @now + 1
+
+  // With contact, and after the deadline, each tick gets some work done or brings that nearer.
+  claim if has_contact(old self)
+      and old @now >= @voting_deadline
+      and not (old @cluster).is_settled() {
+    has_advanced(old @cluster, @cluster)
+      or (total_work(@cluster.nodes) == total_work((old @cluster).nodes)
+        and ticks_to_progress(self) < ticks_to_progress(old self))
+  }
+
+  @now = @now.checked_add(1) else clock_overflows()
+  @move_messages()
+  if @now == 1 { @cluster.apply(root, :start) }
+  if @now == @voting_deadline { @end_voting() }
+  if @now % ticks_between_retries == 0 { @retry() }
+  proof progress.has_no_deadlock(@cluster)
+}
+
+fn clock_overflows() -> never { panic("the run has lasted 2^63 ticks") }
+
+// Moves each message that was in flight as the tick began.
+fn Simulation.move_messages(edit self) {
+  claim if has_contact(old self) {
+    has_delivered(old @cluster, @cluster, (old @cluster).in_flight.size)
+  }
+
+  for moved in 0..@cluster.in_flight.size {
+    invariant @cluster.in_flight.size >= (old @cluster).in_flight.size - moved
+    invariant if has_contact(old self) {
+      has_contact(self) and has_delivered(old @cluster, @cluster, moved)
+    }
+
     message = @cluster.in_flight.first() else panic("each move takes only one message")
     fate = @choose_fate(message)
     if @is_traced { @log(@describe_move(message, fate)) }
+    spec before = @cluster
     @cluster.move_oldest(fate)
-  }
-
-  if @now == 1 { @cluster.apply(root, :start) }
-  if @now == @voting_deadline { @end_voting() }
-  if @now % ticks_between_retries == 0 {
-    for id in 0..@cluster.nodes.size {
-      if not @down.has(id) { @cluster.apply(id, :retry) }
+    proof if has_contact(old self) {
+      progress.deliveries_add_up(old @cluster, before, @cluster, moved)
     }
   }
 }
 
+fn Simulation.retry(edit self) {
+  claim has_delivered(old @cluster, @cluster, 0)
+  claim if has_contact(old self) and not has_advanced(old @cluster, @cluster) {
+    every id in 0..@cluster.nodes.size { has_asked(@cluster, id) }
+  }
+
+  for id in 0..@cluster.nodes.size {
+    invariant has_delivered(old @cluster, @cluster, 0)
+    invariant if has_contact(old self) and not has_advanced(old @cluster, @cluster) {
+      every done in 0..id { has_asked(@cluster, done) }
+    }
+
+    if not @down.has(id) { @cluster.apply(id, :retry) }
+  }
+}
+
 fn Simulation.choose_fate(edit self, message: Message) -> Fate {
+  proved require is_genuine(@cluster.tree, @cluster.nodes, message)
+  claim never panics
+
   (:down(child, _) | :up(child, _)) = message
   (_, receiver) = @cluster.ends_of(message)
   if @strikes(:delay) { return :delay }
@@ -188,6 +287,9 @@ fn Simulation.strikes(edit self, fault: Fault) -> Bool {
 }
 
 fn Simulation.describe_move(self, message: Message, fate: Fate) -> Text {
+  proved require is_genuine(@cluster.tree, @cluster.nodes, message)
+  claim never panics
+
   (sender, receiver) = @cluster.ends_of(message)
   words: Text = match message {
     :down(_, :prepare) => "prepare"
@@ -211,6 +313,8 @@ table remark(fate: Fate) -> Str {
 }
 
 fn Simulation.end_voting(edit self) {
+  claim have_all_voted(@cluster)
+
   for id in 0..@cluster.nodes.size {
     if @cluster.nodes[id].has_voted() { continue }
     @log("{@cluster.name_of(id)} times out and aborts")

@@ -42,9 +42,23 @@ test "a network that delivers nothing aborts the run at the deadline" {
   expect played.cluster.nodes.all(node => node.books == :ended(:abort))
 }
 
-test "a deep tree has time to vote" {
+// A hundred systems, each under the last, with one posting at the bottom.
+fn deep_tree() -> Text {
   var text = "system s0\n"
   for id in 1..100 { text.add("system s{id} under s{id - 1}\n") }
-  played = play_text("{text}post s99 1 EUR Ana\nrecover", 1)
+  "{text}post s99 1 EUR Ana\n"
+}
+
+test "a deep tree has time to vote" {
+  played = play_text("{deep_tree()}recover", 1)
   expect played.cluster.nodes.all(node => node.books == :ended(:commit))
+}
+
+// The proof says that a run settles, but not how soon.
+test "a deep tree settles within a retry and a round trip of contact returning" {
+  ticks = each(10..10 + ticks_between_retries)
+  stuck = "{deep_tree()}wait for s0\ncut s1\nforce s99 abort\nwait {ticks}\n"
+  recovered = play_text("{stuck}recover", 1)
+  expect recovered.cluster.open_reports().map(report => report.system) == [99]
+  expect recovered.now - play_text(stuck, 1).now <= ticks_between_retries + 2 * 100
 }
