@@ -46,7 +46,7 @@ spec fn is_later(was: Cluster, now: Cluster) -> Bool {
 }
 
 // The root has had a report about this system, and no longer lists it.
-spec fn is_cleared(cluster: Cluster, system: SystemId) -> Bool {
+pub spec fn is_cleared(cluster: Cluster, system: SystemId) -> Bool {
   cluster.nodes[root].reports.has(system) and not cluster.nodes[root].open_reports.has(system)
 }
 
@@ -100,6 +100,7 @@ pub fn Cluster.is_settled(self) -> Bool { @nodes.all(node => node.is_settled()) 
 // The reports that have reached the root, and that nobody has cleared.
 pub fn Cluster.open_reports(self) -> List<Report> {
   claim result.size == @nodes[root].open_reports.size
+  claim result.map(report => report.system) == @nodes[root].open_reports.keys()
   claim every system in @nodes[root].open_reports {
     any report in result { report.system == system }
   }

@@ -93,6 +93,7 @@ pub proof fn reports_are_exact(cluster: Cluster, id: SystemId) {
       and report.postings.value == cluster.tree.systems[id].postings
       and cluster.nodes[id].books == :ended(report.override.decision)
       and cluster.nodes[root].books != :ended(report.override.decision)
+      and (report.override.decision is :commit or cluster.nodes[root].books == :ended(:commit))
       and cluster.nodes[id].override == report.override
       and report.override.at <= id
       and is_in_branch(cluster.tree, id, report.override.at)

@@ -95,6 +95,29 @@ test "exactly the postings that ended the wrong way are listed" with scenarios {
   })
 }
 
+test "each override has its own list, in the order of the systems and not of the reports"
+    with scenarios {
+  expected = """
+    An operator forced abort at france, but the run committed. Make these postings:
+      france  Fay   10  EUR
+      paris   Paul  30  EUR
+
+    An operator forced abort at lyon, but the run committed. Make these postings:
+      lyon  Lea  20  EUR
+
+    An operator forced abort at germany, but the run committed. Make these postings:
+      germany  Gus  40  EUR
+
+    Postings to repair: 4. Open reports: 4. Cleared: 0.
+
+    """
+
+  overrides = "force germany abort; force lyon abort; force france abort"
+  with_tool(() => {
+    expect play("wait for hq; {overrides}; recover").stdout.ends_with(expected)
+  })
+}
+
 test "a report crosses systems that have lost all memory of the run" with scenarios {
   with_tool(() => {
     run = play("wait for lyon; crash france; crash hq; force lyon commit; recover")

@@ -2,20 +2,20 @@
 // the repairs come only from the reports that have reached the root.
 import unicode
 import ./cluster { Cluster }
-import ./messages { Decision, Report }
+import ./messages { Decision, Override, Report }
 import ./node { Node }
 import ./payroll { root }
+import ./repairs
 
 pub fn lines(cluster: Cluster) -> List<Text> {
   var lines = system_lines(cluster)
-  reports = cluster.open_reports().sorted_by(report => (report.override.at, report.system))
-  for same_override in reports.chunks_by(report => report.override.at) {
+  for override, reports in repairs.by_override(cluster) {
     lines.push("")
-    lines.append(repair_lines(cluster, same_override))
+    lines.append(repair_lines(cluster, override, reports))
   }
 
   lines.push("")
-  lines.push(verdict(cluster, reports))
+  lines.push(verdict(cluster, cluster.open_reports()))
   lines
 }
 
@@ -67,7 +67,7 @@ fn unfinished_business(node: Node) -> Str {
 }
 
 // The reports that one override caused.
-fn repair_lines(cluster: Cluster, reports: [Report]) -> List<Text> {
+fn repair_lines(cluster: Cluster, override: Override, reports: [Report]) -> List<Text> {
   var rows = List<List<Text>>()
   for report in reports {
     name = cluster.name_of(report.system)
@@ -77,7 +77,6 @@ fn repair_lines(cluster: Cluster, reports: [Report]) -> List<Text> {
     }
   }
 
-  override = reports[0].override
   at = cluster.name_of(override.at)
   var lines: List<Text> = [
     "An operator forced {override.decision} at {at}, {remedy(override.decision)}",
