@@ -75,6 +75,90 @@ pub fn by_override(cluster: Cluster) -> Map<Override, List<Report>> {
   groups
 }
 
+pub data Counts { postings: Int, open_reports: Int, cleared: Int }
+
+spec fn postings_listed_for(cluster: Cluster, id: SystemId) -> Int {
+  if is_listed(cluster, id) and cluster.tree.systems.get(id) is some(system) {
+    system.postings.size
+  } else {
+    0
+  }
+}
+
+pub fn count(cluster: Cluster) -> Counts {
+  spec ids = range_list(0, cluster.nodes.size)
+  claim result.postings == ids.sum(id => postings_listed_for(cluster, id))
+  claim result.open_reports == ids.count(id => is_listed(cluster, id))
+  claim result.cleared == ids.count(id => is_cleared(cluster, id))
+
+  reports = cluster.open_reports()
+  spec head = cluster.nodes[root]
+  spec size = cluster.nodes.size
+  prove every report in reports {
+    report.postings.value.size == postings_listed_for(cluster, report.system)
+  } by {
+    guarantees.reports_are_exact(cluster, report.system)
+  }
+
+  prove reports.sum(report => report.postings.value.size)
+    == head.open_reports.keys().sum(id => postings_listed_for(cluster, id))
+  proof sum_over_ids(head.open_reports.keys(), size, id => postings_listed_for(cluster, id))
+  proof count_over_ids(head.open_reports.keys(), size, id => is_listed(cluster, id))
+  proof count_over_ids(head.reports.keys(), size, id => head.reports.has(id))
+  proof count_splits(
+    size,
+    id => head.reports.has(id),
+    id => is_listed(cluster, id),
+    id => is_cleared(cluster, id),
+  )
+  Counts {
+    postings: reports.sum(report => report.postings.value.size),
+    open_reports: reports.size,
+    cleared: cluster.nodes[root].reports.size - reports.size,
+  }
+}
+
+// A sum over some systems, in any order, is the sum over all of them if the others add nothing.
+proof fn sum_over_ids(ids: [SystemId], size: Size, f: fn(SystemId) -> Int) {
+  require ids.all_distinct(id => id), every id in ids { id < size }
+  decreases ids.size
+  claim ids.sum(f) == range_list(0, size).sum(id => if ids.has(id) { f(id) } else { 0 })
+
+  if ids.last() is some(last) {
+    rest = ids[..ids.size - 1]
+    sum_over_ids(rest, size, f)
+    sum_differs_at(
+      range_list(0, size),
+      last,
+      id => if ids.has(id) { f(id) } else { 0 },
+      id => if rest.has(id) { f(id) } else { 0 },
+    )
+  }
+}
+
+proof fn count_over_ids(ids: [SystemId], size: Size, is_member: fn(SystemId) -> Bool) {
+  require ids.all_distinct(id => id), every id in ids { id < size }
+  require every id in 0..size { is_member(id) == ids.has(id) }
+  claim ids.size == range_list(0, size).count(id => is_member(id))
+
+  sum_over_ids(ids, size, _ => 1)
+}
+
+proof fn count_splits(
+  size: Size,
+  whole: fn(SystemId) -> Bool,
+  part: fn(SystemId) -> Bool,
+  rest: fn(SystemId) -> Bool,
+) {
+  require every id in 0..size { Int(whole(id)) == Int(part(id)) + Int(rest(id)) }
+  decreases size
+
+  spec ids = range_list(0, size)
+  claim ids.count(id => whole(id)) == ids.count(id => part(id)) + ids.count(id => rest(id))
+
+  if size > 0 { count_splits(size - 1, whole, part, rest) }
+}
+
 proof fn grouping_keeps_count(
   reports: [Report],
   groups: Map<Override, List<Report>>,

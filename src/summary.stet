@@ -15,7 +15,7 @@ pub fn lines(cluster: Cluster) -> List<Text> {
   }
 
   lines.push("")
-  lines.push(verdict(cluster, cluster.open_reports()))
+  lines.push(verdict(cluster))
   lines
 }
 
@@ -84,10 +84,9 @@ fn repair_lines(cluster: Cluster, override: Override, reports: [Report]) -> List
   lines + indented_table(rows, [:left, :left, :right])
 }
 
-fn verdict(cluster: Cluster, reports: [Report]) -> Text {
-  postings = reports.sum(report => report.postings.value.size)
-  cleared = cluster.nodes[root].reports.size - reports.size
-  counts = "Postings to repair: {postings}. Open reports: {reports.size}. Cleared: {cleared}."
+fn verdict(cluster: Cluster) -> Text {
+  repairs.Counts { postings, open_reports, cleared } = repairs.count(cluster)
+  counts = "Postings to repair: {postings}. Open reports: {open_reports}. Cleared: {cleared}."
   if cluster.is_settled() { return counts }
   "{counts} The run hasn't settled, so more may come."
 }
