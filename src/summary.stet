@@ -4,14 +4,29 @@ import unicode
 import ./cluster { Cluster }
 import ./messages { Decision, Override, Report }
 import ./node { Node }
-import ./payroll { root }
+import ./payroll { System, root }
 import ./repairs
 
+// A posting's system, its employee and its amount.
+const repair_columns: List<unicode.Align> = [:left, :left, :right]
+
 pub fn lines(cluster: Cluster) -> List<Text> {
+  // Each override's list appears once, between the table of systems and the counts.
+  claim result
+    == system_lines(cluster)
+      + repairs.by_override(cluster)
+        .entry_list()
+        .flat_map(group => repair_lines(cluster, group.key, group.value))
+      + ["", verdict(cluster)]
+
   var lines = system_lines(cluster)
-  for override, reports in repairs.by_override(cluster) {
-    lines.push("")
-    lines.append(repair_lines(cluster, override, reports))
+  groups = repairs.by_override(cluster).entry_list()
+  for done, group in groups {
+    invariant lines
+      == system_lines(cluster)
+        + groups[..done].flat_map(each => repair_lines(cluster, each.key, each.value))
+
+    lines.append(repair_lines(cluster, group.key, group.value))
   }
 
   lines.push("")
@@ -66,8 +81,44 @@ fn unfinished_business(node: Node) -> Str {
   }
 }
 
-// The reports that one override caused.
+// The reports that one override caused, after a blank line.
 fn repair_lines(cluster: Cluster, override: Override, reports: [Report]) -> List<Text> {
+  proved require every report in reports { repairs.belongs_under(cluster, report, override) }
+  claim result.size >= 2 and result[0] == ""
+
+  // Postings that were made are to be reversed, and those that weren't are to be made.
+  claim every report in reports {
+    at = cluster.tree.systems[override.at].name
+    if cluster.nodes[report.system].books == :ended(:commit) {
+      result[1] == "An operator forced commit at {at}, but the run aborted. Reverse these postings:"
+    } else {
+      result[1] == "An operator forced abort at {at}, but the run committed. Make these postings:"
+    }
+  }
+
+  claim result[2..] == indented_table(repair_rows(cluster, reports), repair_columns)
+
+  at = cluster.name_of(override.at)
+  var lines: List<Text> = [
+    "",
+    "An operator forced {override.decision} at {at}, {remedy(override.decision)}",
+  ]
+  lines + indented_table(repair_rows(cluster, reports), repair_columns)
+}
+
+spec fn rows_for(system: System) -> List<List<Text>> {
+  if system.postings.is_empty() { return [[system.name, "(no postings of its own)"]] }
+  system.postings.map(posting => [system.name, posting.employee, posting.amount, posting.currency])
+}
+
+fn repair_rows(cluster: Cluster, reports: [Report]) -> List<List<Text>> {
+  proved require every report in reports {
+    report.postings.value == cluster.tree.systems.get(report.system)?.postings
+  }
+
+  // Each posting that the scenario gave these systems has one row.
+  claim result == reports.flat_map(report => rows_for(cluster.tree.systems[report.system]))
+
   var rows = List<List<Text>>()
   for report in reports {
     name = cluster.name_of(report.system)
@@ -77,14 +128,17 @@ fn repair_lines(cluster: Cluster, override: Override, reports: [Report]) -> List
     }
   }
 
-  at = cluster.name_of(override.at)
-  var lines: List<Text> = [
-    "An operator forced {override.decision} at {at}, {remedy(override.decision)}",
-  ]
-  lines + indented_table(rows, [:left, :left, :right])
+  rows
 }
 
 fn verdict(cluster: Cluster) -> Text {
+  spec due = repairs.count(cluster)
+  claim result.starts_with(
+    "Postings to repair: {due.postings}. Open reports: {due.open_reports}. Cleared: {due.cleared}."
+  )
+
+  claim cluster.is_settled() or result.ends_with("The run hasn't settled, so more may come.")
+
   repairs.Counts { postings, open_reports, cleared } = repairs.count(cluster)
   counts = "Postings to repair: {postings}. Open reports: {open_reports}. Cleared: {cleared}."
   if cluster.is_settled() { return counts }
