@@ -5,7 +5,9 @@ import cli
 import io
 import printf
 import system
-import ./cluster { Cluster }
+import ./cluster { Cluster, is_cleared }
+import ./payroll { SystemId, root }
+import ./repairs { ended_wrongly }
 import ./scenario
 import ./simulation
 
@@ -25,7 +27,30 @@ table Exit   | code: u8 {
   unsettled  | 3
 }
 
+// Some system ended against the outcome, and no operator has cleared it.
+spec fn needs_repair(cluster: Cluster) -> Bool {
+  any id: SystemId { ended_wrongly(cluster, id) and not is_cleared(cluster, id) }
+}
+
+spec fn is_right_code(cluster: Cluster, code: u8) -> Bool {
+  code == if not cluster.is_settled() { 3 } else if needs_repair(cluster) { 1 } else { 0 }
+}
+
 fn exit_for(cluster: Cluster) -> Exit {
+  claim is_right_code(cluster, result.code)
+
+  prove every id: SystemId {
+    if cluster.is_settled() {
+      repairs.is_listed(cluster, id) == (ended_wrongly(cluster, id) and not is_cleared(cluster, id))
+    }
+  } by {
+    repairs.lists_what_needs_repair(cluster, id)
+  }
+
+  prove if cluster.nodes[root].open_reports.keys().first() is some(id) {
+    repairs.is_listed(cluster, id)
+  }
+
   if not cluster.is_settled() { return :unsettled }
   if cluster.open_reports().is_empty() { :clean } else { :has_report }
 }
@@ -34,12 +59,22 @@ fn refuse(message: Str) -> u8 {
   io.report(Exit.bad_input.code, "forced-commit: {system.unquoted_line(message)}")
 }
 
+fn print(lines: [Text]) {
+  claim io.printed() == lines.flat_map(line => "{printf.replace_control_chars(line)}\n".bytes)
+
+  for line in lines { Console.print(printf.replace_control_chars(line)) }
+}
+
 fn main() -> u8 {
+  claim every simulation.play returned played { is_right_code(played.cluster, result) }
+  claim after simulation.play returned played { print(played.transcript) called }
+  claim print.calls.size <= 1
+
   options = cli.read<Options>("forced-commit") catch e { return cli.report(e) }
   input = io.reader_or_stdin(options.file?.path()).read_all() catch e { return refuse("{e}") }
   text = input.utf8() else return refuse("the scenario isn't UTF-8")
   parsed = scenario.parse(text) catch e { return refuse("line {e.line_number}: {e.problem}") }
   played = simulation.play(parsed, options.seed, options.trace)
-  for line in played.transcript { Console.print(printf.replace_control_chars(line)) }
+  print(played.transcript)
   exit_for(played.cluster).code
 }

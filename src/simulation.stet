@@ -50,8 +50,18 @@ spec fn ticks_to_progress(simulation: Simulation) -> Int {
   2 + ticks_between_retries - simulation.now % ticks_between_retries
 }
 
+spec fn ends_with_summary(simulation: Simulation) -> Bool {
+  if summary.lines(simulation.cluster) returns lines {
+    start = simulation.transcript.size - lines.size
+    start >= 0 and simulation.transcript[start..] == lines
+  }
+}
+
 // The same scenario and seed always play out the same way.
 pub fn play(scenario: Scenario, seed: Int, is_traced: Bool = false) -> Simulation {
+  claim result.cluster.tree == scenario.tree
+  claim ends_with_summary(result)
+
   var simulation = Simulation {
     cluster: Cluster.new(scenario.tree),
     voting_deadline: 2 * height_of(scenario.tree) + spare_voting_ticks,
@@ -77,6 +87,7 @@ fn Simulation.take_step(edit self, step: Step) {
   proved require keeps_deadline(self)
   claim keeps_deadline(self)
   claim terminates
+  claim if step is :report { ends_with_summary(self) }
 
   // The simulator forces a system or clears a report only where the scenario says so.
   claim before Cluster.apply(_, id, event) {
@@ -323,6 +334,8 @@ fn Simulation.end_voting(edit self) {
 }
 
 fn Simulation.report(edit self) {
+  claim ends_with_summary(self)
+
   if not @transcript.is_empty() { @transcript.push("") }
   @transcript.append(summary.lines(@cluster))
   @is_after_report = true
