@@ -1,4 +1,5 @@
 // These tests run the real main on a simulated machine.
+import random
 import server/scenarios { CommandResult, run_command }
 
 const example: [u8] = embed "../examples/forced-commit.txt"
@@ -187,5 +188,66 @@ test "report shows the list as it stands, and isn't repeated at the end" with sc
       "Postings to repair: 0. Open reports: 0. Cleared: 0. The run hasn't settled, so more may come.",
       "Postings to repair: 1. Open reports: 1. Cleared: 0.",
     ]
+  })
+}
+
+// A scenario's text, and the words of the rows that each system's postings should have.
+data Script { text: Text, rows: List<List<Text>> }
+
+// Up to eight systems, put through a storm. There are few employees and amounts, so that postings
+// often repeat, and their widths differ.
+fn random_script(edit rng: random.Rng) -> Script {
+  employees: List<Text> = ["Ana", "Zoé van der Berg", "山田 花子"]
+  amounts: List<Text> = ["0 CHF", "-1234567890123456789012.50 EUR"]
+  size = 2 + rng.below(7)
+  var text = "system s0\n", rows = List.filled(size, List<Text>())
+  for id in 1..size { text.add("system s{id} under s{rng.below(id)}\n") }
+  for _ in 0..rng.below(2 * size) {
+    id = rng.below(size)
+    (employee, amount) = (employees[rng.below(3)], amounts[rng.below(2)])
+    text.add("post s{id} {amount} {employee}\n")
+    rows[id].push("s{id} {employee} {amount}")
+  }
+
+  text.add("lose 10%\ndelay 20%\nduplicate 20%\nstorm {rng.below(60)}\nrecover\n")
+  Script { text, rows }
+}
+
+// The layout and the parser aren't proved, so this reads only what went in and what was printed.
+test "a clerk is told to reverse or make just the postings that ended wrongly" (seed: u32)
+    with scenarios {
+  with_tool(() => {
+    var rng = random.new(seed), remedies = Set<Text>()
+    for _ in 0..150 {
+      script = random_script(edit rng)
+      to_clear = rng.below(script.rows.size)
+      run = run_command("--seed {rng.below(1000)}", input: "{script.text}clear s{to_clear}")
+      paragraphs = run.stdout.split_text("\n\n").list()
+      states = paragraphs[1].lines().map(line => line.replace(",", "").words().list()[1] + "")
+      remedy = if states[0] == "committed" { "Make" } else { "Reverse" }
+
+      var expected = List<Text>(), reports = 0, cleared = 0
+      for id, state in states[1..] {
+        if state == states[0] or state == "dropped" { continue }
+        if id == to_clear { cleared += 1 } else { reports += 1 }
+        if id != to_clear { expected.extend(script.rows[id]) }
+      }
+
+      var printed = List<Text>()
+      for paragraph in paragraphs[2..paragraphs.size - 1] {
+        lines = paragraph.lines()
+        expect lines[0].ends_with("but the run {states[0]}. {remedy} these postings:")
+        printed.append(lines[1..].map(line => line.words().list().join(" ")))
+        remedies.add(remedy)
+      }
+
+      printed.retain(row => not row.ends_with("(no postings of its own)"))
+      expect printed.sorted() == expected.sorted()
+      expect paragraphs.last()
+        == "Postings to repair: {expected.size}. Open reports: {reports}. Cleared: {cleared}.\n"
+      expect run.exit_code == if reports == 0 { 0 } else { 1 }
+    }
+
+    expect remedies.size == 2  // Overrides were wrong in both directions.
   })
 }
