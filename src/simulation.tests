@@ -62,3 +62,37 @@ test "a deep tree settles within a retry and a round trip of contact returning" 
   expect recovered.cluster.open_reports().map(report => report.system) == [99]
   expect recovered.now - play_text(stuck, 1).now <= ticks_between_retries + 2 * 100
 }
+
+test "a system that's down or cut off hears nothing, and catches up by itself afterward" {
+  (fault, mend) = each(("crash b", "restart b"), ("cut b", "reconnect b"))
+  outage = "system a\nsystem b under a\npost b 1 EUR Ana\nwait for a\n{fault}\nwait 100\n"
+  expect play_text(outage, 1).cluster.nodes[1].is_stuck()
+  mended = play_text("{outage}{mend}\nwait {ticks_between_retries + 2}", 1).cluster
+  expect mended.is_settled() and mended.nodes[1].books == :ended(:commit)
+}
+
+test "a system that's down asks nothing" {
+  text = "system a\nsystem b under a\npost b 1 EUR Ana\nwait for a\ncrash b\nwait 100"
+  traced = play(scenario.parse(text), 1, is_traced: true)
+  expect traced.transcript.filter(line => line.contains("b -> a")) == ["tick 3:   b -> a: vote yes"]
+}
+
+test "a report that's cut off on its way up keeps the run unsettled, and arrives later" {
+  stalled = """
+    system a
+    system b under a
+    system c under b
+    post c 1 EUR Ana
+    wait for a
+    force b abort
+    wait 2
+    cut b
+    wait 100
+
+    """
+
+  early = play_text(stalled, 1)
+  expect early.transcript.has("  b  aborted, as forced at b  (passing a report up)")
+  expect not early.cluster.is_settled() and listed(early) == []
+  expect listed(play_text("{stalled}recover", 1)) == ["c Ana 1 EUR"]
+}
