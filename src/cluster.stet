@@ -141,7 +141,8 @@ pub fn Cluster.apply(edit self, id: SystemId, event: Event) {
     }
   }
 
-  // Only an operator clears a report.
+  // An operator can clear a report, and nothing else does.
+  claim if id == root and event is :clear(system) { not @nodes[root].open_reports.has(system) }
   claim every system: SystemId {
     is_cleared(self, system) == is_cleared(old self, system) or event == :clear(system)
   }

@@ -41,6 +41,13 @@ pub proof fn commit_is_unanimous(cluster: Cluster, id: SystemId) {
   follows_root(cluster, id)
 }
 
+// The rules and the claims both ask whether a system is stuck, so this pins down what that means.
+pub proof fn stuck_means_promised_and_pending(cluster: Cluster, id: SystemId) {
+  require id < cluster.nodes.size
+  claim cluster.nodes[id].is_stuck()
+    == (cluster.nodes[id].has_promised and cluster.nodes[id].books is :pending)
+}
+
 // Systems that always aborted would keep the other guarantees, but not this one.
 pub proof fn only_trouble_aborts(cluster: Cluster, id: SystemId) {
   require id < cluster.nodes.size and has_had_no_trouble(cluster)

@@ -89,13 +89,25 @@ fn Simulation.take_step(edit self, step: Step) {
   claim terminates
   claim if step is :report { ends_with_summary(self) }
 
-  // The simulator forces a system or clears a report only where the scenario says so.
+  // The simulator forces or crashes a system, or clears a report, only where the scenario says so.
   claim before Cluster.apply(_, id, event) {
     match event {
       :force(decision) => step == :act(id, :force(decision)) or step is :storm(_)
       :clear(system) => step == :act(system, :clear)
-      :start | :retry | :give_up | :crash => true
+      :crash => step == :act(id, :crash) or step is :storm(_)
+      :start | :retry | :give_up => true
     }
+  }
+
+  // An operator is obeyed at any system that's up.
+  claim if step is :act(id, :force(decision))
+      and (old @cluster).nodes.get(id)?.is_stuck() == true
+      and not (old @down).has(id) {
+    @cluster.nodes[id].books == :ended(decision)
+  }
+
+  claim if step is :act(id, :clear) and not (old @down).has(root) {
+    not @cluster.nodes[root].open_reports.has(id)
   }
 
   match step {
