@@ -69,14 +69,24 @@ pub fn play(scenario: Scenario, seed: Int, is_traced: Bool = false) -> Simulatio
     is_traced,
   }
 
-  for step in scenario.steps { simulation.take_step(step) }
+  for done, step in scenario.steps {
+    invariant keeps_deadline(simulation) and simulation.cluster.tree == scenario.tree
+    invariant if done > 0 and scenario.steps[done - 1] is :report { ends_with_summary(simulation) }
+
+    simulation.take_step(step)
+  }
+
   if scenario.steps.last() != Step.report { simulation.report() }
   simulation
 }
 
 fn height_of(tree: Tree) -> Int {
+  claim result >= 0
+
   var depths = List<Int>()
   for system in tree.systems {
+    invariant every depth in depths { depth >= 0 }
+
     depths.push(if system.parent is some(parent) { depths[parent] + 1 } else { 0 })
   }
 
