@@ -68,7 +68,6 @@ pub proof fn promises_stay_needed(
   claim only_changed_branches_promise(tree, now)
 
   if now[id].has_promised and not was[id].has_promised {
-    prove is_in_branch(tree, id, id)
     if now[id].participants.keys().first() is some(child) {
       prove is_child(tree, child, id) and was[child].has_promised
       prove every below in 0..now.size {
@@ -84,8 +83,6 @@ proof fn branches_nest(tree: Tree, id: SystemId, child: SystemId, top: SystemId)
   require is_child(tree, child, top) and is_in_branch(tree, id, child)
   decreases id
   claim is_in_branch(tree, id, top)
-
-  prove is_in_branch(tree, top, top)
 
   if id != child and tree.systems[id].parent is some(parent) {
     branches_nest(tree, parent, child, top)

@@ -47,10 +47,6 @@ fn exit_for(cluster: Cluster) -> Exit {
     repairs.lists_what_needs_repair(cluster, id)
   }
 
-  prove if cluster.nodes[root].open_reports.keys().first() is some(id) {
-    repairs.is_listed(cluster, id)
-  }
-
   if not cluster.is_settled() { return :unsettled }
   if cluster.open_reports().is_empty() { :clean } else { :has_report }
 }

@@ -142,8 +142,6 @@ pub proof fn work_is_finite(cluster: Cluster) {
   prove every id in 0..size { cluster.nodes[id].reports.size <= size } by {
     pigeonhole_in_range(cluster.nodes[id].reports.keys(), system => system, 0, size)
   }
-
-  sum_le(cluster.nodes, _ => -2 * size, node => work_left(node))
 }
 
 pub proof fn has_no_deadlock(cluster: Cluster) {

@@ -177,8 +177,4 @@ proof fn grouping_keeps_count(
 
 proof fn has_each_once(systems: Set<SystemId>, id: SystemId) {
   claim systems.keys().count(system => system == id) == if systems.has(id) { 1 } else { 0 }
-
-  if systems.keys().find(id) is some(at) {
-    count_differs_at(systems.keys(), at, system => system == id, _ => false)
-  }
 }

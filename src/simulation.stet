@@ -70,7 +70,6 @@ pub fn play(scenario: Scenario, seed: Int, is_traced: Bool = false) -> Simulatio
   }
 
   for done, step in scenario.steps {
-    invariant keeps_deadline(simulation) and simulation.cluster.tree == scenario.tree
     invariant if done > 0 and scenario.steps[done - 1] is :report { ends_with_summary(simulation) }
 
     simulation.take_step(step)
@@ -85,8 +84,6 @@ fn height_of(tree: Tree) -> Int {
 
   var depths = List<Int>()
   for system in tree.systems {
-    invariant every depth in depths { depth >= 0 }
-
     depths.push(if system.parent is some(parent) { depths[parent] + 1 } else { 0 })
   }
 
@@ -125,7 +122,6 @@ fn Simulation.take_step(edit self, step: Step) {
     :wait(ticks) => for _ in 0..ticks { @tick() }
     // At the voting deadline, every system that hasn't voted aborts.
     :wait_for(id) => while not @cluster.nodes[id].has_voted() {
-      invariant keeps_deadline(self)
       decreases @voting_deadline - @now
 
       @tick()
@@ -228,14 +224,12 @@ fn Simulation.recover(edit self) {
   @cut_off.clear()
   @faults.clear()
   while not @cluster.is_settled() {
+    // Contact lasts, so first the deadline passes, and then the work that's left runs out.
     invariant keeps_deadline(self) and has_contact(self)
     decreases (max(@voting_deadline - @now, 0), total_work(@cluster.nodes), ticks_to_progress(self))
 
     proof progress.work_is_finite(@cluster)
-    spec before = self
     @tick()
-    proof progress.work_is_finite(@cluster)
-    prove @voting_deadline == before.voting_deadline
   }
 
   @log("the run has settled")
@@ -271,7 +265,6 @@ fn Simulation.move_messages(edit self) {
   }
 
   for moved in 0..@cluster.in_flight.size {
-    invariant @cluster.in_flight.size >= (old @cluster).in_flight.size - moved
     invariant if has_contact(old self) {
       has_contact(self) and has_delivered(old @cluster, @cluster, moved)
     }
