@@ -65,6 +65,7 @@ fn main() -> u8 {
   claim every simulation.play returned played { is_right_code(played.cluster, result) }
   claim after simulation.play returned played { print(played.transcript) called }
   claim print.calls.size <= 1
+  claim never uses Console.print except [print, cli.read, cli.report]
 
   options = cli.read<Options>("forced-commit") catch e { return cli.report(e) }
   input = io.reader_or_stdin(options.file?.path()).read_all() catch e { return refuse("{e}") }
