@@ -20,6 +20,8 @@
 5. A report lists exactly the postings that ended the wrong way, so nobody repairs a good one.
    It blames an override that was made at that system or above it, and never in another branch.
 6. A report stays until someone clears it, whatever crashes, and once cleared it doesn't come back.
+7. The list has each posting of an open report once, under the remedy that undoes its override, and
+   its counts match. A scenario exits with 0 only if the run has settled with no report open.
 
 ## Other rules
 - Unanswered messages are sent again every 5 ticks.
@@ -31,4 +33,6 @@
   clearing a country can't hide a subsystem's report that arrives later.
 - A report may say that the run aborted while the root is still undecided. That happens when a
   system in between has aborted, after which the run can't commit.
+- Overrides are listed in the order in which their systems were declared, and so are the systems
+  under each.
 - Amounts are shown as they were written, and never added up. A currency is three capital letters.

@@ -65,27 +65,50 @@ src/node.stet has the rules that each system follows.
 
 ## What's proved
 These hold for any tree, whatever order messages are delivered, lost or repeated in, and whenever
-systems crash, time out or are forced. The claims are in src/guarantees.stet and src/cluster.stet.
+systems crash, time out or are forced.
+
+**The protocol** (src/guarantees.stet and src/cluster.stet)
 - Two systems that followed no override never end differently.
+- The run commits only if every system voted for it, and aborts only if some system crashes, rejects
+  it or times out. Once a system has ended, that never changes.
 - Each override that a system follows was made by an operator, at that system or above it, however
-  many others there are. Forcing a stuck system always takes effect. The simulator forces a system
-  only for a `force` or a `storm`, and clears a report only for a `clear` that names it.
-- The run commits only if every system voted for it. Once a system has ended, that never changes.
-- The run aborts only if some system crashes, rejects it or times out.
+  many others there are.
 - Only a branch with no postings anywhere in it drops out. Every such branch below the root does
   drop out as it votes, unless it aborts first. It's never stuck, and is sent no commit or override.
-- Whatever has gone before, `recover` ends with the run settled, and can't panic short of 2^63
-  ticks. Every other step ends too. These claims are in src/simulation.stet, and
-  src/progress.stet has the argument.
 - Once the run has settled, every system that ended against the outcome has been reported at the root.
 - A report has all of its system's postings and no others. That system did follow the override that
-  the report names, which was made at that system or at one above it, and the run didn't end that way.
+  the report names, and the run didn't end that way.
 - A report stays open at the root until an operator clears it, and then it never opens again.
 
-The proofs take it that a system saves what one event changes all at once, that disks lose nothing,
-and that messages aren't forged or corrupted.
+**The simulator** (src/simulation.stet, with the argument in src/progress.stet)
+- Whatever has gone before, `recover` ends with the run settled, and can't panic short of 2^63 ticks.
+  No other step can run for ever either.
+- `force` takes effect at any stuck system that's up, and `clear` does if the root is up. Only
+  `clear` clears a report, and only a storm forces or crashes a system that the step doesn't name.
+
+**The list** (src/repairs.stet, src/summary.stet and src/main.stet)
+- Only systems that ended the wrong way are listed. Once the run has settled, all of them are, apart
+  from those that were cleared.
+- Each posting of a listed system has one row, under the override that its system followed. The
+  heading says "Reverse" if that system committed, and "Make" if it aborted.
+- The last line counts those postings, the open reports and the cleared ones, and warns if the run
+  hasn't settled. The output always ends with this summary, as it stands after the last step.
+- After a scenario is played, the exit code is 3 if the run hasn't settled. Otherwise it's 1 if some
+  system ended the wrong way and wasn't cleared, and 0 if none did.
+
+**Where the proofs stop**
+- They take it that a system saves what one event changes all at once, that disks lose nothing, and
+  that messages aren't forged or corrupted.
+- They start from the scenario as it was parsed, and follow the list's rows as far as the function
+  that lines them up in columns.
+- That a run settles is proved for `recover`, after which nothing fails and a message takes one tick.
+- Apart from `recover`, the program isn't proved free of panics. Its indexes and sums are proved
+  safe or checked at run time. Running out of memory isn't covered anywhere.
 
 ## What's only tested
-- How soon a run settles once contact returns, and that a run with no faults beats the deadline.
-- Reading a scenario, the simulator's clock and faults, the printed list and the exit codes. The
-  largest test has 10,101 systems and 200,000 postings.
+- Reading a scenario, playing its steps in order, and exiting with 2 for bad input.
+- Lining up the columns, the order of the list, the table of systems and the log of events. Random
+  firms are put through storms, and the printed list is compared with the scenario's own text.
+- That the simulator's faults and deadline strike when they should, that a run with no faults beats
+  the deadline, and how soon a run settles once contact returns.
+- Size. The largest test has 10,101 systems and 200,000 postings.
