@@ -26,8 +26,8 @@ After a log of events, it prints:
     Postings to repair: 2. Open reports: 2. Cleared: 0.
 
 With no file, it reads standard input. `--seed` chooses the random faults, and `--trace` prints
-every message. It exits with 0 if no report is open, 1 if one is, 2 for bad input, and 3 if the run
-hasn't settled, so that the list may be incomplete.
+every message. It exits with 0 if no report is open, 1 if one is, 2 for bad input, 3 if the run
+hasn't settled, so that the list may be incomplete, and 101 if its output couldn't be written.
 
 ## Scenarios
 A scenario has one line for each system and posting, and then one for each step. A line that begins
@@ -93,8 +93,9 @@ systems crash, time out or are forced.
   heading says "Reverse" if that system committed, and "Make" if it aborted.
 - The last line counts those postings, the open reports and the cleared ones, and warns if the run
   hasn't settled. The output always ends with this summary, as it stands after the last step.
-- After a scenario is played, the exit code is 3 if the run hasn't settled. Otherwise it's 1 if some
-  system ended the wrong way and wasn't cleared, and 0 if none did.
+- After a scenario is played, the exit code is 101 if writing the output failed, or else 3 if the run
+  hasn't settled. Otherwise it's 1 if some system ended the wrong way and wasn't cleared, and 0 if
+  none did.
 
 **Where the proofs stop**
 - They take it that a system saves what one event changes all at once, that disks lose nothing, and

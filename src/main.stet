@@ -20,11 +20,12 @@ data Options {
 
 Options is cli.Cli { file as "FILE" }
 
-table Exit   | code: u8 {
-  clean      | 0
-  has_report | 1
-  bad_input  | 2
-  unsettled  | 3
+table Exit    | code: u8 {
+  clean       | 0
+  has_report  | 1
+  bad_input   | 2
+  unsettled   | 3
+  lost_output | 101
 }
 
 // Some system ended against the outcome, and no operator has cleared it.
@@ -55,23 +56,33 @@ fn refuse(message: Str) -> u8 {
   io.report(Exit.bad_input.code, "forced-commit: {system.unquoted_line(message)}")
 }
 
+// Fails if any of it couldn't be written.
 fn print(lines: [Text]) {
-  claim io.printed() == lines.flat_map(line => "{printf.replace_control_chars(line)}\n".bytes)
+  claim if succeeds {
+    io.printed() == lines.flat_map(line => "{printf.replace_control_chars(line)}\n".bytes)
+  }
 
-  for line in lines { Console.print(printf.replace_control_chars(line)) }
+  io.with_stdout(add => for line in lines { add("{printf.replace_control_chars(line)}\n") })
 }
 
 fn main() -> u8 {
-  claim every simulation.play returned played { is_right_code(played.cluster, result) }
+  claim every simulation.play returned played {
+    if print returned _ { is_right_code(played.cluster, result) } else { result == 101 }
+  }
+
   claim after simulation.play returned played { print(played.transcript) called }
   claim print.calls.size <= 1
   claim never uses Console.print except [print, cli.read, cli.report]
+  claim never uses Stdout except [print, cli.read, cli.report]
 
   options = cli.read<Options>("forced-commit") catch e { return cli.report(e) }
   input = io.reader_or_stdin(options.file?.path()).read_all() catch e { return refuse("{e}") }
   text = input.utf8() else return refuse("the scenario isn't UTF-8")
   parsed = scenario.parse(text) catch e { return refuse("line {e.line_number}: {e.problem}") }
   played = simulation.play(parsed, options.seed, options.trace)
-  print(played.transcript)
+  print(played.transcript) catch e {
+    return io.report(Exit.lost_output.code, "forced-commit: the list is incomplete: {e}")
+  }
+
   exit_for(played.cluster).code
 }
