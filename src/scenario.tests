@@ -45,6 +45,11 @@ test "each mistake is named, with its line" {
   expect mistake_in("frob").starts_with("2: 'frob' isn't one of: system, post, wait")
 }
 
+test "a stray carriage return doesn't hide a posting" {
+  first = each("post hq 1 EUR Ana", "# Bob's wages")
+  expect mistake_in("{first}\rpost hq 2 EUR Bob") == "2: a line has to end with LF or CR LF"
+}
+
 test "damaged text is read or refused, and never panics" (position: u16, new_byte: u8?) {
   var input = copy sample.bytes
   index = Int(position) % input.size
