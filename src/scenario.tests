@@ -20,11 +20,13 @@ test "a scenario gives a tree and its steps" {
     == [:wait_for(1), :act(1, :cut), :act(1, :force(:abort)), :wait(3), :recover]
 }
 
-// What's wrong with these lines, after one that declares the root.
-fn mistake_in(lines: Str) -> Text {
-  _ = parse("system hq\n{lines}") catch e { return "{e.line_number}: {e.problem}" }
+fn mistake_of(text: Str) -> Text {
+  _ = parse(text) catch e { return "{e.line_number}: {e.problem}" }
   "nothing"
 }
+
+// What's wrong with these lines, after one that declares the root.
+fn mistake_in(lines: Str) -> Text { mistake_of("system hq\n{lines}") }
 
 test "each mistake is named, with its line" {
   expect parse("# empty") fails Mistake { line_number: 1, .. }
@@ -48,6 +50,18 @@ test "each mistake is named, with its line" {
 test "a stray carriage return doesn't hide a posting" {
   first = each("post hq 1 EUR Ana", "# Bob's wages")
   expect mistake_in("{first}\rpost hq 2 EUR Bob") == "2: a line has to end with LF or CR LF"
+}
+
+// These are all of Unicode's line breaks, apart from LF and CR LF.
+test "what an editor shows as two lines is never read as one" {
+  line_break = each("\r", "\u{b}", "\u{c}", "\u{85}", "\u{2028}", "\u{2029}")
+  lines = sample.lines().filter(line => not line.is_empty())
+  at = each(1..lines.size)
+  (above, below) = (lines[..at].join("\n"), lines[at..].join("\n"))
+  expect mistake_of("{above}{line_break}{below}") == "{at}: a line has to end with LF or CR LF"
+
+  // On a line of its own, it hides nothing.
+  expect parse("{above}\n{line_break}\n{below}") == parse(sample)
 }
 
 test "damaged text is read or refused, and never panics" (position: u16, new_byte: u8?) {
