@@ -36,3 +36,4 @@
 - Overrides are listed in the order in which their systems were declared, and so are the systems
   under each.
 - Amounts are shown as they were written, and never added up. A currency is three capital letters.
+- Lines end with LF or CR LF. Any other line break inside a line, even a comment, is refused.

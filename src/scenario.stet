@@ -1,5 +1,6 @@
 // Reads a scenario: a tree of systems with their postings, and then what happens to them.
 // README.md describes the format.
+import unicode
 import ./messages { Decision }
 import ./payroll { Posting, SystemId, Tree, root }
 
@@ -51,8 +52,7 @@ const usages: Map<Text, Text> = Map.of_pairs([
 pub fn parse(text: Str) -> Scenario {
   var parser = Parser {}
   for index, line in text.trim_prefix("\u{feff}").lines() {
-    if line.is_blank() or line.trim().starts_with("#") { continue }
-    parser.read_line(line.words().list()) catch problem {
+    parser.read_line(line) catch problem {
       fail Mistake { line_number: index + 1, problem: problem.text }
     }
   }
@@ -63,7 +63,11 @@ pub fn parse(text: Str) -> Scenario {
   Scenario { tree, steps }
 }
 
-fn Parser.read_line(edit self, words: [Str]) {
+fn Parser.read_line(edit self, line: Str) {
+  // An editor may show this as two lines, and a comment or a name would swallow the second.
+  if unicode.trim(line).chars.any(is_line_break) { refuse("a line has to end with LF or CR LF") }
+  if line.is_blank() or line.trim().starts_with("#") { return }
+  words = line.words().list()
   match words {
     ["system", name] => @add_root(name)
     ["system", name, "under", parent] => @add_subsystem(name, @find(parent))
@@ -167,6 +171,10 @@ fn parse_percent(word: Str) -> Percent {
   }
 
   refuse("'{word}' isn't a share from 0% to 100%")
+}
+
+fn is_line_break(char: Char) -> Bool {
+  char is '\r' | '\u{b}' | '\u{c}' | '\u{85}' | '\u{2028}' | '\u{2029}'
 }
 
 fn is_digits(text: Str) -> Bool {
