@@ -42,6 +42,13 @@ test "a network that delivers nothing aborts the run at the deadline" {
   expect played.cluster.nodes.all(node => node.books == :ended(:abort))
 }
 
+test "a duplicated message arrives twice" {
+  traced =
+    play(scenario.parse("system a\nsystem b under a\nduplicate 100%\nwait 9"), 1, is_traced: true)
+  expect traced.transcript.filter(line => line.contains("a -> b"))
+    == ["tick 2:   a -> b: prepare (duplicated)", "tick 3:   a -> b: prepare"]
+}
+
 // A hundred systems, each under the last, with one posting at the bottom.
 fn deep_tree() -> Text {
   var text = "system s0\n"
