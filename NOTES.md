@@ -37,3 +37,4 @@
   under each.
 - Amounts are shown as they were written, and never added up. A currency is three capital letters.
 - Lines end with LF or CR LF. Any other line break inside a line, even a comment, is refused.
+- A duplicated message arrives twice. Its copy may be delayed or lost, but isn't copied again.

@@ -8,7 +8,7 @@ import ./messages { Decision, Message, Override, Report }
 import ./node { Event, Input, Node }
 import ./payroll { SystemId, Tree, root }
 import ./progress {
-  answer_to, has_advanced, has_asked, has_delivered, is_waiting_for, next_question,
+  answer_to, has_advanced, has_asked, has_delivered, has_sent, is_waiting_for, next_question,
 }
 
 // What the network does with the oldest message that's in flight.
@@ -18,14 +18,17 @@ pub type Fate =
   | delay      // put it behind the others
   | lose
 
+// A message in flight. A copy is one that the network made, which its receiver can't tell.
+pub data Packet { message: Message, is_copy: Bool = false }
+
 pub type Cluster {
   pub readonly tree: Tree,
   pub readonly nodes: List<Node>,
-  pub readonly in_flight: Deque<Message> = Deque(),
+  pub readonly in_flight: Deque<Packet> = Deque(),
 }
   claim is_sound(@tree, @nodes)
   claim only_changed_branches_promise(@tree, @nodes)
-  claim every message in @in_flight { is_genuine(@tree, @nodes, message) }
+  claim every packet in @in_flight { is_genuine(@tree, @nodes, packet.message) }
   // The tree stays as it is, and so do books that have ended. No vote is taken back. A report at
   // the root is never lost or changed, and one that was cleared stays cleared.
   claim every method { is_later(old self, self) }
@@ -170,10 +173,11 @@ pub fn Cluster.move_oldest(edit self, fate: Fate) {
   claim @in_flight.size >= (old @in_flight).size - 1
   claim if fate is :deliver and not (old @in_flight).is_empty() { has_delivered(old self, self, 1) }
 
-  message = @in_flight.pop_front() else return
-  if fate is :duplicate | :delay { @in_flight.push_back(message) }
+  packet = @in_flight.pop_front() else return
+  if fate is :duplicate { @in_flight.push_back(Packet { ..packet, is_copy: true }) }
+  if fate is :delay { @in_flight.push_back(packet) }
   if fate is :delay | :lose { return }
-  match message {
+  match packet.message {
     :down(child, request) => @hand_to(child, :request(request))
     :up(child, reply) => @hand_to(@parent_of(child), :reply(child, reply))
   }
@@ -184,7 +188,7 @@ fn Cluster.hand_to(edit self, id: SystemId, input: Input) {
   claim has_advanced(old self, self) or identical(@nodes, old @nodes)
   claim if is_waiting_for((old @nodes)[id], input) { has_advanced(old self, self) }
   claim (old @in_flight).items().is_prefix_of(@in_flight.items())
-  claim if answer_to((old @nodes)[id], input) is some(answer) { @in_flight.items().has(answer) }
+  claim if answer_to((old @nodes)[id], input) is some(answer) { has_sent(self, answer) }
   claim if input == :event(:retry) { has_asked(self, id) }
 
   spec before = @nodes
@@ -195,8 +199,8 @@ fn Cluster.hand_to(edit self, id: SystemId, input: Input) {
   send(edit @in_flight, sent)
 }
 
-fn send(edit in_flight: Deque<Message>, sent: [Message]) {
-  claim in_flight.items() == (old in_flight).items() + sent
+fn send(edit in_flight: Deque<Packet>, sent: [Message]) {
+  claim in_flight.items() == (old in_flight).items() + sent.map(message => Packet { message })
 
-  for message in sent { in_flight.push_back(message) }
+  for message in sent { in_flight.push_back(Packet { message }) }
 }

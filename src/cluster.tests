@@ -95,7 +95,7 @@ test "with no faults, an unchanged branch exchanges only a prepare and a vote" (
   }
 
   cluster.apply(root, :start)
-  while cluster.in_flight.first() is some(:down(child, _) | :up(child, _)) {
+  while cluster.in_flight.first()?.message is some(:down(child, _) | :up(child, _)) {
     messages_by_link.increment(child)
     cluster.move_oldest(:deliver)
   }

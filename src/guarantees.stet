@@ -72,8 +72,8 @@ pub proof fn unchanged_branches_drop_out(cluster: Cluster, id: SystemId) {
   claim if cluster.nodes[id].has_voted() { cluster.nodes[id].books is :untouched | :ended(:abort) }
 
   claim if cluster.nodes[root].books == :ended(:commit) { cluster.nodes[id].books is :untouched }
-  claim every message in cluster.in_flight {
-    if message is :down(child, :outcome(:commit) | :forced(_)) { child != id }
+  claim every packet in cluster.in_flight {
+    if packet.message is :down(child, :outcome(:commit) | :forced(_)) { child != id }
   }
 
   commit_is_unanimous(cluster, id)

@@ -1,7 +1,7 @@
 // Why a run can't go on for ever: every change to a system uses up some of a finite amount of work,
 // and a system that isn't settled keeps asking a question whose answer will change it. None of this
 // is built into the program.
-import ./cluster { Cluster }
+import ./cluster { Cluster, Packet }
 import ./messages { Message }
 import ./node { Input, Node, Phase }
 import ./payroll { SystemId, Tree, root }
@@ -101,31 +101,37 @@ pub spec fn is_question(tree: Tree, nodes: [Node], message: Message) -> Bool {
 }
 
 pub spec fn has_answer(cluster: Cluster) -> Bool {
-  any message in cluster.in_flight.items() { is_answer(cluster.tree, cluster.nodes, message) }
+  any packet in cluster.in_flight.items() { is_answer(cluster.tree, cluster.nodes, packet.message) }
 }
 
 pub spec fn has_question(cluster: Cluster) -> Bool {
-  any message in cluster.in_flight.items() { is_question(cluster.tree, cluster.nodes, message) }
+  any packet in cluster.in_flight.items() {
+    is_question(cluster.tree, cluster.nodes, packet.message)
+  }
 }
 
 // The oldest `count` messages have arrived, and no other has been lost. Unless that got some work
 // done, none of them was an answer, and any question among them has had its answer sent.
 pub spec fn has_delivered(was: Cluster, now: Cluster, count: Int) -> Bool {
-  messages = was.in_flight.items()
+  packets = was.in_flight.items()
   has_advanced(was, now)
     or (identical(now.nodes, was.nodes)
-      and 0 <= count <= messages.size
-      and messages[count..].is_prefix_of(now.in_flight.items())
+      and 0 <= count <= packets.size
+      and packets[count..].is_prefix_of(now.in_flight.items())
       and (every at in 0..count {
-        not is_answer(was.tree, was.nodes, messages[at])
-          and (not is_question(was.tree, was.nodes, messages[at]) or has_answer(now))
+        not is_answer(was.tree, was.nodes, packets[at].message)
+          and (not is_question(was.tree, was.nodes, packets[at].message) or has_answer(now))
       }))
+}
+
+pub spec fn has_sent(cluster: Cluster, message: Message) -> Bool {
+  cluster.in_flight.items().has(Packet { message })
 }
 
 // The system has its next question in flight, if it has one.
 pub spec fn has_asked(cluster: Cluster, id: SystemId) -> Bool {
   if cluster.nodes.get(id) is some(node) and next_question(node) is some(question) {
-    cluster.in_flight.items().has(question)
+    has_sent(cluster, question)
   } else {
     true
   }

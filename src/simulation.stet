@@ -1,7 +1,7 @@
 // Plays a scenario on a cluster. It adds what the rules know nothing about: a clock, links that are
 // cut and systems that are down. A message takes one tick to cross a link.
 import random
-import ./cluster { Cluster, Fate }
+import ./cluster { Cluster, Fate, Packet }
 import ./invariants { is_genuine }
 import ./messages { Message }
 import ./payroll { SystemId, Tree, root }
@@ -269,9 +269,9 @@ fn Simulation.move_messages(edit self) {
       has_contact(self) and has_delivered(old @cluster, @cluster, moved)
     }
 
-    message = @cluster.in_flight.first() else panic("each move takes only one message")
-    fate = @choose_fate(message)
-    if @is_traced { @log(@describe_move(message, fate)) }
+    packet = @cluster.in_flight.first() else panic("each move takes only one message")
+    fate = @choose_fate(packet)
+    if @is_traced { @log(@describe_move(packet.message, fate)) }
     spec before = @cluster
     @cluster.move_oldest(fate)
     proof if has_contact(old self) {
@@ -296,15 +296,17 @@ fn Simulation.retry(edit self) {
   }
 }
 
-fn Simulation.choose_fate(edit self, message: Message) -> Fate {
-  proved require is_genuine(@cluster.tree, @cluster.nodes, message)
+fn Simulation.choose_fate(edit self, packet: Packet) -> Fate {
+  proved require is_genuine(@cluster.tree, @cluster.nodes, packet.message)
   claim never panics
 
-  (:down(child, _) | :up(child, _)) = message
-  (_, receiver) = @cluster.ends_of(message)
+  (:down(child, _) | :up(child, _)) = packet.message
+  (_, receiver) = @cluster.ends_of(packet.message)
   if @strikes(:delay) { return :delay }
   if @cut_off.has(child) or @down.has(receiver) or @strikes(:lose) { return :lose }
-  if @strikes(:duplicate) { :duplicate } else { :deliver }
+
+  // Copies of copies, and the answers to them, could multiply without end.
+  if not packet.is_copy and @strikes(:duplicate) { :duplicate } else { :deliver }
 }
 
 fn Simulation.strikes(edit self, fault: Fault) -> Bool {
