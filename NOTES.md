@@ -38,3 +38,4 @@
 - Amounts are shown as they were written, and never added up. A currency is three capital letters.
 - Lines end with LF or CR LF. Any other line break inside a line, even a comment, is refused.
 - A duplicated message arrives twice. Its copy may be delayed or lost, but isn't copied again.
+- A delayed message waits one tick, and may then be delayed again, so `delay 100%` holds them all.

@@ -264,6 +264,8 @@ fn Simulation.move_messages(edit self) {
     has_delivered(old @cluster, @cluster, (old @cluster).in_flight.size)
   }
 
+  // Nothing can move, and the retries are piling up, so don't go through them on every tick.
+  if @faults.get(:delay) == 100 and not @is_traced { return }
   for moved in 0..@cluster.in_flight.size {
     invariant if has_contact(old self) {
       has_contact(self) and has_delivered(old @cluster, @cluster, moved)
@@ -309,9 +311,10 @@ fn Simulation.choose_fate(edit self, packet: Packet) -> Fate {
   if not packet.is_copy and @strikes(:duplicate) { :duplicate } else { :deliver }
 }
 
+// A certain fault draws no number, so a run is the same whether or not held messages are skipped.
 fn Simulation.strikes(edit self, fault: Fault) -> Bool {
   percent = @faults.get(fault) else return false
-  @rng.below(100) < percent
+  percent == 100 or @rng.below(100) < percent
 }
 
 fn Simulation.describe_move(self, message: Message, fate: Fate) -> Text {

@@ -35,6 +35,14 @@ test "a seed repeats its run, and another seed doesn't" {
   expect play_text(text, 7).transcript != play_text(text, 8).transcript
 }
 
+test "tracing doesn't change the run" (seed: Int, fault: Fault) {
+  percent = each(50, 100)
+  text = storm.utf8_lossy().replace("lose 10%", "wait 3\n{fault} {percent}%\nstorm 12\nlose 10%")
+  traced = play(scenario.parse(text), seed, is_traced: true).transcript
+  expect traced.has("tick 3: the network will {fault} {percent}% of messages")
+  expect traced.filter(line => not line.contains(" -> ")) == play_text(text, seed).transcript
+}
+
 test "a network that delivers nothing aborts the run at the deadline" {
   fault = each("lose", "delay")
   played = play_text("system a\nsystem b under a\n{fault} 100%\nwait for a\nrecover", 1)
