@@ -140,6 +140,7 @@ test "an action that can't be taken says why" with scenarios {
     ("force lyon commit", "'force lyon' does nothing: it isn't stuck (yet to vote)"),
     ("wait for lyon; crash lyon; force lyon abort", "'force lyon' does nothing: it's down"),
     ("wait for lyon; reject lyon", "'reject lyon' does nothing: it has already voted"),
+    ("cut lyon; wait 99; reject lyon", "'reject lyon' does nothing: it has already aborted"),
     ("clear lyon", "'clear lyon' does nothing: the root has no open report on it"),
   )
 
