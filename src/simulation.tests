@@ -43,6 +43,17 @@ test "tracing doesn't change the run" (seed: Int, fault: Fault) {
   expect traced.filter(line => not line.contains(" -> ")) == play_text(text, seed).transcript
 }
 
+test "the log says that a system has voted only where its state shows that" (seed: Int, ticks: u8) {
+  text = storm.utf8_lossy().replace("storm 30\nrecover", "storm {ticks}")
+  cluster = play_text(text, seed).cluster
+  for id, node in cluster.nodes {
+    name = cluster.name_of(id)
+    log = play_text("{text}restart {name}\nreject {name}", seed).transcript
+    expect log.any(line => line.ends_with("it has already voted"))
+      == (node.is_stuck() or node.books is :untouched | :ended(:commit))
+  }
+}
+
 test "a network that delivers nothing aborts the run at the deadline" {
   fault = each("lose", "delay")
   played = play_text("system a\nsystem b under a\n{fault} 100%\nwait for a\nrecover", 1)
