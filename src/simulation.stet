@@ -170,6 +170,7 @@ fn Simulation.obstacle(self, id: SystemId, action: Action) -> Text? {
     :reconnect if not @cut_off.has(id) => "its link isn't cut"
     :restart if not @down.has(id) => "it isn't down"
     :crash | :reject | :force(_) if @down.has(id) => "it's down"
+    :reject if node.books == :ended(:abort) => "it has already aborted"
     :reject if node.has_voted() => "it has already voted"
     :force(_) if not node.is_stuck() => "it isn't stuck ({summary.state_of(@cluster, node)})"
     :clear if @down.has(root) => "the root is down"
