@@ -71,6 +71,8 @@ systems crash, time out or are forced.
 - Two systems that followed no override never end differently.
 - The run commits only if every system voted for it, and aborts only if some system crashes, rejects
   it or times out. Once a system has ended, that never changes.
+- A system that rejects the run, times out or crashes before it has voted aborts, and then the run
+  can't commit.
 - Each override that a system follows was made by an operator, at that system or above it, however
   many others there are.
 - Only a branch with no postings anywhere in it drops out. Every such branch below the root does

@@ -59,6 +59,11 @@ pub spec fn forced_at(cluster: Cluster, id: SystemId) -> Decision? {
   if override.at == id { override.decision } else { none }
 }
 
+// It has aborted, and not because of an override.
+pub spec fn has_vetoed(cluster: Cluster, id: SystemId) -> Bool {
+  cluster.nodes.get(id) is some(node) and node.books == :ended(:abort) and node.override is none
+}
+
 // True until some system crashes or gives up, and often after that too.
 pub spec fn has_had_no_trouble(cluster: Cluster) -> Bool {
   every node in cluster.nodes { is_untroubled(node) }
@@ -157,6 +162,9 @@ pub fn Cluster.apply(edit self, id: SystemId, event: Event) {
   claim has_delivered(old self, self, 0)
   claim if event is :retry { has_advanced(old self, self) or has_asked(self, id) }
   claim if event is :give_up { @nodes[id].has_voted() }
+  claim if event is (:give_up | :crash) and not (old @nodes)[id].has_voted() {
+    has_vetoed(self, id)
+  }
 
   @hand_to(id, :event(event))
 }

@@ -1,7 +1,7 @@
 // What's proved of a cluster at any moment, for any tree and after any events. The claims speak
 // only of what the firm can see: the tree, each system's books and the root's reports. Cluster's
 // own claims say what can't change from one moment to the next.
-import ./cluster { Cluster, forced_at, has_had_no_trouble }
+import ./cluster { Cluster, forced_at, has_had_no_trouble, has_vetoed }
 import ./invariants { backs_run }
 import ./messages { Decision }
 import ./payroll { SystemId, is_in_branch, is_unchanged_branch, root }
@@ -39,6 +39,21 @@ pub proof fn commit_is_unanimous(cluster: Cluster, id: SystemId) {
   }
 
   follows_root(cluster, id)
+}
+
+// One system's refusal is enough to keep the run from committing.
+pub proof fn a_veto_stops_the_run(cluster: Cluster, id: SystemId) {
+  require has_vetoed(cluster, id)
+  claim cluster.nodes[root].books != :ended(:commit)
+
+  unforced_systems_agree(cluster, root, id)
+}
+
+// The rules and the claims both ask whether a system has voted, so this pins down what that means.
+pub proof fn voted_means_promised_or_done(cluster: Cluster, id: SystemId) {
+  require id < cluster.nodes.size
+  claim cluster.nodes[id].has_voted()
+    == (cluster.nodes[id].has_promised or cluster.nodes[id].books is not :pending)
 }
 
 // The rules and the claims both ask whether a system is stuck, so this pins down what that means.

@@ -75,7 +75,11 @@ pub fn Node.handle(edit self, input: Input) -> List<Message> {
     result.has(question)
   }
 
+  // If it gives up or crashes before it has voted, it aborts.
   claim if input == :event(:give_up) { @has_voted() }
+  claim if input is :event(:give_up | :crash) and not (old self).has_voted() {
+    @books == :ended(:abort)
+  }
 
   match input {
     :request(request) => return @on_request(request)

@@ -1,7 +1,7 @@
 // Plays a scenario on a cluster. It adds what the rules know nothing about: a clock, links that are
 // cut and systems that are down. A message takes one tick to cross a link.
 import random
-import ./cluster { Cluster, Fate, Packet }
+import ./cluster { Cluster, Fate, Packet, has_vetoed }
 import ./invariants { is_genuine }
 import ./messages { Message }
 import ./payroll { SystemId, Tree, root }
@@ -115,6 +115,13 @@ fn Simulation.take_step(edit self, step: Step) {
 
   claim if step is :act(id, :clear) and not (old @down).has(root) {
     not @cluster.nodes[root].open_reports.has(id)
+  }
+
+  // So is a system that rejects the run before it has voted, and a crash then does the same.
+  claim if step is :act(id, :reject | :crash)
+      and (old @cluster).nodes.get(id)?.has_voted() == false
+      and not (old @down).has(id) {
+    has_vetoed(@cluster, id)
   }
 
   match step {
