@@ -87,6 +87,10 @@ systems crash, time out or are forced.
   No other step can run for ever either.
 - `force` takes effect at any stuck system that's up, and `clear` does if the root is up. Only
   `clear` clears a report, and only a storm forces or crashes a system that the step doesn't name.
+- `reject` and `crash` abort any system that's up and hasn't voted. No other step makes a system give
+  up, apart from the one that reaches the deadline, which is never before tick 60.
+- A scenario that parses is played, each step once and in order. No event or message reaches a system
+  outside a step.
 
 **The list** (src/repairs.stet, src/summary.stet and src/main.stet)
 - Only systems that ended the wrong way are listed. Once the run has settled, all of them are, apart
@@ -109,7 +113,7 @@ systems crash, time out or are forced.
   safe or checked at run time. Running out of memory isn't covered anywhere.
 
 ## What's only tested
-- Reading a scenario, playing its steps in order, and exiting with 2 for bad input.
+- Reading a scenario and the options, and exiting with 2 for bad input.
 - Lining up the columns, the order of the list, the table of systems and the log of events. Random
   firms are put through storms, and the printed list is compared with the scenario's own text.
 - That the simulator's faults and deadline strike when they should, that a run with no faults beats

@@ -66,6 +66,7 @@ fn print(lines: [Text]) {
 }
 
 fn main() -> u8 {
+  claim after scenario.parse returned parsed { simulation.play(scenario: parsed) called }
   claim every simulation.play returned played {
     if print returned _ { is_right_code(played.cluster, result) } else { result == 101 }
   }

@@ -29,6 +29,7 @@ pub type Simulation {
   is_traced: Bool,
 }
   claim every method { @cluster.tree == (old @cluster).tree }
+  claim every method { @voting_deadline == old @voting_deadline }
   claim every method { not have_all_voted(old @cluster) or have_all_voted(@cluster) }
 
 // From the deadline on, every system has voted or aborted.
@@ -60,7 +61,17 @@ spec fn ends_with_summary(simulation: Simulation) -> Bool {
 // The same scenario and seed always play out the same way.
 pub fn play(scenario: Scenario, seed: Int, is_traced: Bool = false) -> Simulation {
   claim result.cluster.tree == scenario.tree
+  claim result.voting_deadline >= 60
   claim ends_with_summary(result)
+
+  // Each step is played once, in order, and nothing else happens to any system.
+  claim Simulation.take_step.calls.size == scenario.steps.size
+  claim before Simulation.take_step(_, step) {
+    scenario.steps.get(Simulation.take_step.calls.size) == step
+  }
+
+  claim never uses Cluster.apply except [Simulation.take_step]
+  claim never uses Cluster.move_oldest except [Simulation.take_step]
 
   var simulation = Simulation {
     cluster: Cluster.new(scenario.tree),
@@ -104,6 +115,11 @@ fn Simulation.take_step(edit self, step: Step) {
       :crash => step == :act(id, :crash) or step is :storm(_)
       :start | :retry | :give_up => true
     }
+  }
+
+  // A system gives up only where it says so too, or in the step that reaches the deadline.
+  claim every Cluster.apply(_, id, event) returned _ {
+    event != :give_up or step == :act(id, :reject) or old @now < @voting_deadline <= @now
   }
 
   // An operator is obeyed at any system that's up.
