@@ -74,7 +74,8 @@ systems crash, time out or are forced.
 - A system that rejects the run, times out or crashes before it has voted aborts, and then the run
   can't commit.
 - Each override that a system follows was made by an operator, at that system or above it, however
-  many others there are.
+  many others there are. A system passes its override on to each subsystem that voted `yes`, which
+  follows it if it's still stuck when that arrives.
 - Only a branch with no postings anywhere in it drops out. Every such branch below the root does
   drop out as it votes, unless it aborts first. It's never stuck, and is sent no commit or override.
 - Once the run has settled, every system that ended against the outcome has been reported at the root.

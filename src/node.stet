@@ -81,6 +81,17 @@ pub fn Node.handle(edit self, input: Input) -> List<Message> {
     @books == :ended(:abort)
   }
 
+  // A stuck system follows its parent's override. It passes any override on to each child that
+  // voted `yes`, and again when one asks, until it knows the outcome.
+  claim if input is :request(:forced(override)) and (old self).is_stuck() { @override == override }
+  claim if @override is some(override) and (old self).is_stuck() {
+    every child in old @participants { result.has(:down(child, :forced(override))) }
+  }
+
+  claim if input is :reply(child, :inquiry) and @override is some(override) and @outcome is none {
+    result.has(:down(child, :forced(override)))
+  }
+
   match input {
     :request(request) => return @on_request(request)
     :reply(child, reply) => return @on_reply(child, reply)
