@@ -182,6 +182,15 @@ test "--trace shows each message, and an unchanged system hears no outcome" with
   })
 }
 
+test "each --seed gives a storm of its own, and 1 is the default" with scenarios {
+  with_tool(() => {
+    input = "{firm}\nstorm 99"
+    seeds: List<Int> = [1, -1, 0, 2]
+    logs = seeds.map(seed => run_command("--seed {seed}", input: input).stdout)
+    expect Set.of(logs).size == 4 and run_command("", input: input).stdout == logs[0]
+  })
+}
+
 test "report shows the list as it stands, and isn't repeated at the end" with scenarios {
   with_tool(() => {
     run = play("wait for hq; force germany abort; report; recover; report")

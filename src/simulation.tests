@@ -61,6 +61,28 @@ test "a network that delivers nothing aborts the run at the deadline" {
   expect played.cluster.nodes.all(node => node.books == :ended(:abort))
 }
 
+test "a fault strikes its share of messages, and the rest just arrive" {
+  (fault, ending) = each(("lose", "(lost)"), ("delay", "(delayed)"), ("duplicate", "(duplicated)"))
+  (percent, fewest, most) = each((0, 0, 0), (30, 250, 350), (100, 1000, 1000))
+  var text = "system hq\n"
+  for id in 0..1000 { text.add("system s{id} under hq\n") }
+  traced = play(scenario.parse("{text}{fault} {percent}%\nwait 2"), 1, is_traced: true).transcript
+  struck = traced.count(line => line.ends_with(ending))
+  expect fewest <= struck <= most
+  expect traced.count(line => line.ends_with("prepare")) == 1000 - struck
+}
+
+test "storms have every kind of outage, and overrides both ways" {
+  var log = ""
+  for seed in 0..20 {
+    log.add(play_text(storm.utf8_lossy(), seed).transcript.join("\n"))
+  }
+
+  expect log.contains(
+    each("cut off", "reconnected", "crashes", "restarts", "forces commit", "forces abort")
+  )
+}
+
 test "a duplicated message arrives twice" {
   traced =
     play(scenario.parse("system a\nsystem b under a\nduplicate 100%\nwait 9"), 1, is_traced: true)
