@@ -7,12 +7,13 @@
 - **Where is a disagreement remembered, and who clears it?** At the root, which is where an operator
   lists and clears reports. Each system on the way up holds a report open until its parent has it.
 - **Does a report outlast the command?** No. The command simulates one monthly run, and a report
-  lives on a simulated system's disk, where it survives that system's crashes.
+  lives on a simulated system's disk, where it survives that system's crashes. The alternative is a
+  file of reports, which later commands list and clear.
 
 ## Rules that must always hold
 1. Unless an operator forces a decision, no system commits the run while another aborts it.
 2. A run commits only if every system agreed to it, and its outcome never changes. It aborts only if
-   some system crashes, rejects it or times out.
+   some system crashes, rejects it or times out, and it does if that happens before the system votes.
 3. A branch drops out early only if it has no postings anywhere in it. Such a branch does drop out,
    unless it aborts first, and is sent no commit. The root never drops out, since it decides.
 4. Once contact returns, no system stays stuck, and every forced decision that contradicts the
@@ -25,7 +26,10 @@
 
 ## Other rules
 - Unanswered messages are sent again every 5 ticks.
-- A system that hasn't voted aborts at tick 60, plus 2 for each level below the root.
+- Every system that hasn't voted aborts at one deadline: tick 60, plus 2 for each level that the tree
+  has below its root.
+- A crash before tick 1 aborts the run too, even if the system restarts at once. So can a crash of a
+  system that has dropped out, if its vote hasn't arrived.
 - An action that can't be taken, such as forcing a system that isn't stuck or is down, is logged
   with its reason, and the scenario goes on. An override can't be changed or taken back.
 - A system that was forced the wrong way is reported even if it has no postings of its own.
@@ -39,3 +43,4 @@
 - Lines end with LF or CR LF. Any other line break inside a line, even a comment, is refused.
 - A duplicated message arrives twice. Its copy may be delayed or lost, but isn't copied again.
 - A delayed message waits one tick, and may then be delayed again, so `delay 100%` holds them all.
+- If the reader closes the pipe, as `head` does, the command ends quietly with 141.

@@ -119,4 +119,5 @@ systems crash, time out or are forced.
   firms are put through storms, and the printed list is compared with the scenario's own text.
 - That the simulator's faults and deadline strike when they should, that a run with no faults beats
   the deadline, and how soon a run settles once contact returns.
-- Size. The largest test has 10,101 systems and 200,000 postings.
+- Size. The largest test has 10,101 systems and 200,000 postings. Each system keeps every report from
+  below it, so memory grows with depth: a chain of 4,000, all forced wrongly, takes about 800 MB.
