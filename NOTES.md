@@ -1,14 +1,7 @@
 # Notes
 
 ## Open questions about the spec
-- **Does forcing a branch force its subsystems?** We read "branch" as a system and all that's below
-  it, so yes: each subsystem that is still stuck follows the forced decision when it hears of it.
-  One that was forced separately, or hears the real outcome first, doesn't.
-- **Where is a disagreement remembered, and who clears it?** At the root, which is where an operator
-  lists and clears reports. Each system on the way up holds a report open until its parent has it.
-- **Does a report outlast the command?** No. The command simulates one monthly run, and a report
-  lives on a simulated system's disk, where it survives that system's crashes. The alternative is a
-  file of reports, which later commands list and clear.
+None.
 
 ## Rules that must always hold
 1. Unless an operator forces a decision, no system commits the run while another aborts it.
@@ -23,8 +16,17 @@
 6. A report stays until someone clears it, whatever crashes, and once cleared it doesn't come back.
 7. The list has each posting of an open report once, under the remedy that undoes its override, and
    its counts match. A scenario exits with 0 only if the run has settled with no report open.
+8. A repair stays open in the book until someone explicitly clears it. Then it keeps its note, and
+   never opens again. Its number never changes or goes to another.
+9. The book has each reported posting of a run exactly once, however often that run is played, and
+   no other posting.
+10. A command changes the book wholly or not at all, even if it's killed, and a refusal changes
+    nothing. Commands run at once lose none of each other's changes.
 
 ## Other rules
+- A stuck subsystem follows an override when it hears of it. One that was forced separately, or
+  hears the real outcome first, doesn't.
+- Reports live on the simulated systems' disks. Only the book outlasts the command.
 - Unanswered messages are sent again every 5 ticks.
 - Every system that hasn't voted aborts at one deadline: tick 60, plus 2 for each level that the tree
   has below its root.
@@ -39,8 +41,24 @@
   system in between has aborted, after which the run can't commit.
 - Overrides are listed in the order in which their systems were declared, and so are the systems
   under each.
-- Amounts are shown as they were written, and never added up. A currency is three capital letters.
+- Amounts are shown as they were written, and added up only in the book's nets. A currency is three
+  capital letters.
 - Lines end with LF or CR LF. Any other line break inside a line, even a comment, is refused.
 - A duplicated message arrives twice. Its copy may be delayed or lost, but isn't copied again.
 - A delayed message waits one tick, and may then be delayed again, so `delay 100%` holds them all.
 - If the reader closes the pipe, as `head` does, the command ends quietly with 141.
+
+## Other rules of the book
+- A replay knows a system by its name, wherever it's declared. It compares amounts as they were
+  written, so 45.5 and 45.50 differ.
+- A system counts as entered only once it has repairs, so one whose report had no postings doesn't.
+- What `--run` prints above the ending, and its exit code, describe that play alone. It lists
+  repairs that the book has cleared, and exits with 3 if it stops early, even if the run once settled.
+- The book is saved before anything is printed. If it can't be, only the reason is printed. If the
+  output is lost afterwards, the command exits with 101 (or 141), and the change stands.
+- A book that can't be read, or in which any byte has changed, is refused with 2. `--run` doesn't
+  create a missing folder, so a book there can't be saved.
+- With `--book`, an option that's given twice is refused, so `--clear 1 --clear 2` can't drop one.
+- `--clear` takes only digits, commas and dashes. Its refusal names one number or range at fault.
+- Any Unicode space ends a word or counts as blank, and any kind of line break ends a note's line.
+  Other control characters in a note or a name, even tabs, are kept, but shown as U+FFFD.
