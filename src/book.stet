@@ -1,0 +1,56 @@
+// The repair book: the postings that ended the wrong way in each run, and which have been cleared.
+import ./messages { Decision }
+import ./payroll { Posting }
+
+// Systems go by name, since their positions may differ from one scenario to the next.
+pub data Repair { run: Text, system: Text, forced: Decision, forced_at: Text, posting: Posting }
+
+// What had reached the root by the end of one play of a run.
+pub data Run { name: Text, is_settled: Bool, repairs: List<Repair>, cleared_systems: Set<Text> }
+  where repairs.all(repair => repair.run == name)
+
+// Why a command is refused.
+pub data Refusal { reason: Text }
+
+pub type Book {
+  // Whether each run has settled, in the order in which they were entered.
+  pub readonly runs: Map<Text, Bool>,
+  // A repair's number is its position here, from 1.
+  pub readonly repairs: List<Repair>,
+  // The note of each cleared repair, by its number.
+  pub readonly notes: Map<Int, Text>,
+}
+
+pub fn Book.new() -> Book { Book { runs: Map(), repairs: [], notes: Map() } }
+
+// Adds the repairs of the systems that are new to this run, and clears what its scenario cleared.
+pub fn Book.enter(edit self, run: Run) {
+  added = @new_repairs(run)
+  had_settled = @runs.get(run.name) == true
+  if had_settled and added.first() is some(repair) {
+    refuse("run {run.name} had settled, but would now gain repairs at {repair.system}")
+  }
+
+  @runs[run.name] = had_settled or run.is_settled
+  @repairs.append(added)
+  for index, repair in @repairs {
+    is_cleared = repair.run == run.name and run.cleared_systems.has(repair.system)
+    if is_cleared and not @notes.has(index + 1) { @notes[index + 1] = "cleared in the scenario" }
+  }
+}
+
+// Fails unless each system that was entered for this run has the same repairs as it had then.
+fn Book.new_repairs(self, run: Run) -> List<Repair> {
+  entered = @repairs.filter(repair => repair.run == run.name).group_by(repair => repair.system)
+  reported = run.repairs.group_by(repair => repair.system)
+  for system, repairs in entered {
+    if reported.get(system) != repairs {
+      change = if reported.has(system) { "different ones" } else { "none" }
+      refuse("run {run.name} was entered with repairs at {system}, but would now have {change}")
+    }
+  }
+
+  run.repairs.filter(repair => not entered.has(repair.system))
+}
+
+pub fn refuse(take reason: Text) -> never { fail Refusal { reason } }
