@@ -1,4 +1,5 @@
 // The repair book: the postings that ended the wrong way in each run, and which have been cleared.
+import bytes { Bytes }
 import ./messages { Decision }
 import ./payroll { Posting }
 
@@ -20,6 +21,8 @@ pub type Book {
   // The note of each cleared repair, by its number.
   pub readonly notes: Map<Int, Text>,
 }
+
+pub Book is Bytes { is_saved = true }
 
 pub fn Book.new() -> Book { Book { runs: Map(), repairs: [], notes: Map() } }
 

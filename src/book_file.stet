@@ -1,0 +1,62 @@
+// Keeps the book in a file. The file begins with a checksum of the rest, so that damage can't pass
+// for another amount or a shorter book.
+import bytes
+import crc
+import io
+import ./book { Book, refuse }
+
+pub data NotSaved { cause: io.Error }
+
+pub fn read(path: Path, may_create: Bool = false) -> Book {
+  saved = io.read(path) catch e {
+    if e.reason is :missing { return book_in(none, path, may_create) }
+    refuse("the book can't be read: {e}")
+  }
+
+  book_in(saved, path, may_create)
+}
+
+// Saves all of the change or none of it, while other commands wait. Returns the book as it was
+// saved.
+pub fn update(path: Path, may_create: Bool, change: pure fn(edit Book) fails book.Refusal) -> Book {
+  var changed: Book? = none
+  io.update(path, saved => {
+    var latest = book_in(saved, path, may_create)
+    change(edit latest)
+    contents = encode(latest)
+    changed = latest
+    contents
+  }) catch io.Error(cause) {
+    // If it failed before the change was tried, as in a missing folder, a refusal still comes
+    // first.
+    if changed is none {
+      var unsaved = read(path, may_create)
+      change(edit unsaved)
+    }
+
+    fail NotSaved { cause }
+  }
+
+  changed else panic("an update that succeeds has made its change")
+}
+
+fn book_in(saved: [u8]?, path: Path, may_create: Bool) -> Book {
+  contents = saved else {
+    if may_create { return Book() }
+    refuse("there's no book at '{path.display()}'")
+  }
+
+  decode(contents) else refuse("'{path.display()}' isn't a whole repair book")
+}
+
+fn encode(kept: Book) -> List<u8> {
+  body = bytes.encode(kept)
+  concat([crc.crc32(0, body).be_bytes(), body])
+}
+
+fn decode(contents: [u8]) -> Book? {
+  checksum = try contents.be32(0)
+  body = contents[4..]
+  if checksum != crc.crc32(0, body) { return none }
+  bytes.try_decode<Book>(body)
+}
