@@ -26,6 +26,8 @@ pub Book is Bytes { is_saved = true }
 
 pub fn Book.new() -> Book { Book { runs: Map(), repairs: [], notes: Map() } }
 
+pub fn Book.open_count(self) -> Int { @repairs.size - @notes.size }
+
 // Adds the repairs of the systems that are new to this run, and clears what its scenario cleared.
 pub fn Book.enter(edit self, run: Run) {
   added = @new_repairs(run)

@@ -1,10 +1,14 @@
-// forced-commit [--seed N] [--trace] [FILE]
+// forced-commit [--seed N] [--trace] [FILE] [--book FILE --run NAME]
 //
-// Plays a scenario, and prints what happened and which postings need repair.
+// Plays a scenario, and prints what happened and which postings need repair. A book keeps those
+// repairs from one command to the next.
 import cli
 import io
 import printf
 import system
+import ./book { Refusal, refuse }
+import ./book_file { NotSaved }
+import ./book_view
 import ./cluster { Cluster, is_cleared }
 import ./payroll { SystemId, root }
 import ./repairs { ended_wrongly }
@@ -14,11 +18,15 @@ import ./simulation
 // Simulates a payroll run over a tree of systems, and lists the postings that need repair.
 data Options {
   file: cli.FileOrDash?,  // the scenario, or else it's read from standard input
-  seed: Int = 1,          // chooses the random faults
+  seed: Int?,             // chooses the random faults (1 by default)
   trace: Bool,            // also print every message
+  book: cli.File?,        // the repair book
+  run: Text?,             // play the scenario, and enter its repairs in the book
 }
 
-Options is cli.Cli { file as "FILE" }
+Options is cli.Cli { file as "FILE", run as "--run NAME" }
+
+type BookCommand = run(name: Text)
 
 table Exit    | code: u8 {
   clean       | 0
@@ -26,6 +34,7 @@ table Exit    | code: u8 {
   bad_input   | 2
   unsettled   | 3
   lost_output | 101
+  not_saved   | 101
 }
 
 // Some system ended against the outcome, and no operator has cleared it.
@@ -52,10 +61,6 @@ fn exit_for(cluster: Cluster) -> Exit {
   if cluster.open_reports().is_empty() { :clean } else { :has_report }
 }
 
-fn refuse(message: Str) -> u8 {
-  io.report(Exit.bad_input.code, "forced-commit: {system.unquoted_line(message)}")
-}
-
 // Fails if any of it couldn't be written.
 fn print(lines: [Text]) {
   claim if succeeds {
@@ -63,6 +68,61 @@ fn print(lines: [Text]) {
   }
 
   io.with_stdout(add => for line in lines { add("{printf.replace_control_chars(line)}\n") })
+}
+
+fn finish(lines: [Text], exit: Exit) -> u8 {
+  print(lines) catch e {
+    return io.report(Exit.lost_output.code, "forced-commit: the list is incomplete: {e}")
+  }
+
+  exit.code
+}
+
+fn read_options() -> Options {
+  options = cli.read<Options>("forced-commit")
+  if options.book is none { return options }
+
+  // Otherwise the last would win, and a clerk might think that both had been carried out.
+  cli.read<Options>("forced-commit", reject_repeats: true)
+}
+
+fn book_commands(options: Options) -> List<BookCommand> {
+  var commands = List<BookCommand>()
+  if options.run is some(name) {
+    if name.is_empty() or name.chars.any(char => char.is_space()) {
+      refuse("a run's name has to be one word, and '{name}' isn't")
+    }
+
+    commands.push(:run(name))
+  }
+
+  commands
+}
+
+fn play_scenario(options: Options) -> simulation.Simulation {
+  input = io.reader_or_stdin(options.file?.path()).read_all() catch e { refuse("{e}") }
+  text = input.utf8() else refuse("the scenario isn't UTF-8")
+  parsed = scenario.parse(text) catch e { refuse("line {e.line_number}: {e.problem}") }
+  simulation.play(parsed, options.seed else 1, options.trace)
+}
+
+fn carry_out(options: Options) -> u8 {
+  commands = book_commands(options)
+  path = options.book?.path() else {
+    if not commands.is_empty() { refuse("--run needs --book") }
+    played = play_scenario(options)
+    return finish(played.transcript, exit_for(played.cluster))
+  }
+
+  [command] = commands else refuse("--book needs --run")
+  match command {
+    :run(name) => {
+      played = play_scenario(options)
+      run = repairs.for_book(played.cluster, name)
+      saved = book_file.update(path, may_create: true, (edit latest) => latest.enter(run))
+      finish(book_view.with_ending(played.transcript, saved), exit_for(played.cluster))
+    }
+  }
 }
 
 fn main() -> u8 {
@@ -76,14 +136,15 @@ fn main() -> u8 {
   claim never uses Console.print except [print, cli.read, cli.report]
   claim never uses Stdout except [print, cli.read, cli.report]
 
-  options = cli.read<Options>("forced-commit") catch e { return cli.report(e) }
-  input = io.reader_or_stdin(options.file?.path()).read_all() catch e { return refuse("{e}") }
-  text = input.utf8() else return refuse("the scenario isn't UTF-8")
-  parsed = scenario.parse(text) catch e { return refuse("line {e.line_number}: {e.problem}") }
-  played = simulation.play(parsed, options.seed, options.trace)
-  print(played.transcript) catch e {
-    return io.report(Exit.lost_output.code, "forced-commit: the list is incomplete: {e}")
+  options = read_options() catch e { return cli.report(e) }
+  carry_out(options) catch e {
+    match e {
+      Refusal { reason } => {
+        io.report(Exit.bad_input.code, "forced-commit: {system.unquoted_line(reason)}")
+      }
+      NotSaved { cause } => {
+        io.report(Exit.not_saved.code, "forced-commit: the book couldn't be saved: {cause}")
+      }
+    }
   }
-
-  exit_for(played.cluster).code
 }

@@ -1,6 +1,6 @@
 // These tests run the real main on a simulated machine.
 import random
-import server/scenarios { CommandResult, run_command }
+import server/scenarios { CommandResult, read_file_bytes, run_command }
 
 const example: [u8] = embed "../examples/forced-commit.txt"
 
@@ -259,5 +259,87 @@ test "a clerk is told to reverse or make just the postings that ended wrongly" (
     }
 
     expect remedies.size == 2  // Overrides were wrong in both directions.
+  })
+}
+
+const january: [u8] = embed "../examples/january.txt"
+const february: [u8] = embed "../examples/february.txt"
+const february_settled = concat([february, "recover\nclear swiss\n"])
+const book_outputs = embed "../test/book/"
+
+fn on_book(arguments: Str, input: [u8] = []) -> CommandResult {
+  run_command("--book book {arguments}", input)
+}
+
+// A command that prints what's in test/book/NAME.out.
+fn printing(name: Str, exit_code: Int) -> CommandResult {
+  (_, output) = book_outputs.first_where(file => file.0 == "{name}.out") else panic("no such file")
+  CommandResult { exit_code, stdout: output.utf8_lossy() }
+}
+
+fn expect_refusal(arguments: Str, reason: Str, input: [u8] = january) {
+  before = read_file_bytes("book")
+  run = run_command(arguments, input)
+  expect run.exit_code == 2 and run.stdout == ""
+  expect run.stderr.contains(reason) and run.stderr.lines().size == 1
+  expect read_file_bytes("book") == before
+}
+
+test "a book is kept over two months" with scenarios {
+  with_tool(() => {
+    expect on_book("--run 2027-01", january) == printing("january", 1)
+    expect on_book("--run 2027-02", february) == printing("february", 3)
+    expect_refusal("--book book --run 2027-01", "2027-01", february_settled)
+    expect on_book("--run 2027-02", february_settled).stdout
+      .ends_with("\n\nBook: 7 open, 3 cleared.\n")
+  })
+}
+
+test "--run prints and exits as it would without a book, before the ending" with scenarios {
+  with_tool(() => {
+    options = each("", "--seed 3 --trace", "-")
+    plain = run_command(options, "{firm}\nstorm 30\nrecover")
+    entered = on_book("--run jan {options}", "{firm}\nstorm 30\nrecover")
+    expect entered.exit_code == plain.exit_code
+    expect entered.stdout.starts_with("{plain.stdout}\nBook: ")
+  })
+}
+
+test "unsettled runs are named in the order in which they were first entered" with scenarios {
+  with_tool(() => {
+    for name in ["may", "feb", "apr"] { _ = on_book("--run {name}", firm) }
+    expect on_book("--run feb", "{firm}\nrecover").exit_code == 0
+    expect on_book("--run feb", firm).exit_code == 3
+    expect on_book("--run may", firm).stdout.lines().last_items(4) == [
+      "",
+      "Run may hasn't settled, so more may come.",
+      "Run apr hasn't settled, so more may come.",
+      "Book: 0 open, 0 cleared.",
+    ]
+  })
+}
+
+test "a wrong mix of options is refused, whether or not there's a book" with scenarios {
+  cases: List<(Text, Text)> = [
+    ("--book book", "--book needs"),
+    ("--run feb", "--book"),
+    ("--book book --run ''", "one word"),
+    ("--book book --run 'feb 2027'", "one word"),
+    ("--book book --run feb --run mar", "twice"),
+    ("--book book --run feb missing.txt", "no such file"),
+  ]
+
+  has_book = each(false, true)
+  with_tool(() => {
+    if has_book { _ = on_book("--run jan", january) }
+    for (arguments, reason) in cases { expect_refusal(arguments, reason) }
+    expect_refusal("--book book --run feb", "line 1", "nonsense")
+  })
+}
+
+test "a book that can't be saved exits with 101" with scenarios {
+  with_tool(() => {
+    run = run_command("--book nowhere/book --run jan", january)
+    expect run.exit_code == 101 and run.stdout == "" and run.stderr.contains("couldn't be saved")
   })
 }

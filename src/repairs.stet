@@ -1,4 +1,6 @@
-// Works out the list that a payroll clerk acts on, from the reports that are open at the root.
+// Works out the list that a payroll clerk acts on, from the reports that are open at the root, and
+// what the book is told of a run.
+import ./book { Repair, Run }
 import ./cluster { Cluster, is_cleared }
 import ./guarantees
 import ./messages { Override, Report }
@@ -41,6 +43,8 @@ pub spec fn belongs_under(cluster: Cluster, report: Report, override: Override) 
 }
 
 // Overrides and reports come in the order in which their systems were declared.
+fn list_order(report: Report) -> (SystemId, SystemId) { (report.override.at, report.system) }
+
 pub fn by_override(cluster: Cluster) -> Map<Override, List<Report>> {
   // Each listed system appears once in the whole list, and no other appears at all.
   claim every id: SystemId {
@@ -54,7 +58,7 @@ pub fn by_override(cluster: Cluster) -> Map<Override, List<Report>> {
 
   var reports = cluster.open_reports()
   spec open = reports
-  reports.sort_by(report => (report.override.at, report.system))
+  reports.sort_by(list_order)
   groups = reports.group_by(report => report.override)
   prove every report in open { belongs_under(cluster, report, report.override) } by {
     guarantees.reports_are_exact(cluster, report.system)
@@ -73,6 +77,29 @@ pub fn by_override(cluster: Cluster) -> Map<Override, List<Report>> {
   }
 
   groups
+}
+
+// Cleared reports are included, in the places that they'd have in the list.
+pub fn for_book(cluster: Cluster, name: Str) -> Run {
+  head = cluster.nodes[root]
+  reports = head.reports.values().sorted_by(list_order)
+  cleared = head.reports.keys().filter(id => not head.open_reports.has(id))
+  Run {
+    name,
+    is_settled: cluster.is_settled(),
+    repairs: reports.flat_map(report => repairs_in(cluster, report, name)),
+    cleared_systems: Set.of(cleared.map(id => cluster.tree.systems[id].name)),
+  }
+}
+
+fn repairs_in(cluster: Cluster, report: Report, run: Str) -> List<Repair> {
+  report.postings.value.map(posting => Repair {
+    run,
+    system: cluster.name_of(report.system),
+    forced: report.override.decision,
+    forced_at: cluster.name_of(report.override.at),
+    posting,
+  })
 }
 
 pub data Counts { postings: Int, open_reports: Int, cleared: Int }
