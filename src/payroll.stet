@@ -1,12 +1,12 @@
 // What a payroll run is made of: a tree of systems, and the postings that each has to make.
+import ./amounts { Amount }
 
 // A system's position in its `Tree`.
 pub type SystemId = Size
 
 pub const root: SystemId = 0
 
-// The amount is kept as it was written, since it's only ever shown and never added up.
-pub data Posting { employee: Text, amount: Text, currency: Text }
+pub data Posting { employee: Text, amount: Amount, currency: Text }
 
 pub data System { name: Text, parent: SystemId?, postings: List<Posting> = [] }
 

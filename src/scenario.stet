@@ -1,6 +1,7 @@
 // Reads a scenario: a tree of systems with their postings, and then what happens to them.
 // README.md describes the format.
 import unicode
+import ./amounts { is_amount }
 import ./messages { Decision }
 import ./payroll { Posting, SystemId, Tree, root }
 
@@ -148,10 +149,7 @@ fn Parser.find_link(self, name: Str) -> SystemId {
 }
 
 fn parse_posting(amount: Str, currency: Str, take employee: Text) -> Posting {
-  (whole, fraction) = amount.trim_prefix("-").cut('.')
-  if not is_digits(whole) or (fraction is some(digits) and not is_digits(digits)) {
-    refuse("'{amount}' isn't an amount, such as 3100.50")
-  }
+  if not is_amount(amount) { refuse("'{amount}' isn't an amount, such as 3100.50") }
 
   if currency.size != 3 or not currency.bytes.all(letter => letter is 'A'..='Z') {
     refuse("'{currency}' isn't a currency code, such as EUR")
@@ -175,10 +173,6 @@ fn parse_percent(word: Str) -> Percent {
 
 fn is_line_break(char: Char) -> Bool {
   char is '\r' | '\u{b}' | '\u{c}' | '\u{85}' | '\u{2028}' | '\u{2029}'
-}
-
-fn is_digits(text: Str) -> Bool {
-  not text.is_empty() and text.bytes.all(byte => byte.is_digit())
 }
 
 fn refuse(take text: Text) -> never { fail Problem { text } }
