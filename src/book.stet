@@ -26,7 +26,13 @@ pub Book is Bytes { is_saved = true }
 
 pub fn Book.new() -> Book { Book { runs: Map(), repairs: [], notes: Map() } }
 
-pub fn Book.open_count(self) -> Int { @repairs.size - @notes.size }
+pub fn Book.repair(self, number: Int) -> read Repair { @repairs[number - 1] }
+
+pub fn Book.open_numbers(self) -> List<Int> { @numbers().filter(number => not @notes.has(number)) }
+
+pub fn Book.cleared_numbers(self) -> List<Int> { @numbers().filter(number => @notes.has(number)) }
+
+fn Book.numbers(self) -> List<Int> { List.filled_by(@repairs.size, index => index + 1) }
 
 // Adds the repairs of the systems that are new to this run, and clears what its scenario cleared.
 pub fn Book.enter(edit self, run: Run) {

@@ -1,5 +1,21 @@
 // Shows the book to a clerk.
-import ./book { Book }
+import unicode
+import ./amounts { Amount }
+import ./book { Book, Repair }
+import ./messages { Decision }
+import ./summary { indented_table }
+
+// A repair's number, run, system, remedy and amount.
+const columns: List<unicode.Align> = [:right, :left, :left, :left, :right]
+
+table remedy(forced: Decision) -> Str {
+  :commit => "reverse"
+  :abort  => "make"
+}
+
+pub fn list(book: Book) -> List<Text> {
+  by_employee(book, book.open_numbers(), numbers => rows(book, numbers) + nets(book, numbers))
+}
 
 // Adds what every command on the book ends with.
 pub fn with_ending(take lines: List<Text>, book: Book) -> List<Text> {
@@ -8,6 +24,50 @@ pub fn with_ending(take lines: List<Text>, book: Book) -> List<Text> {
     if not is_settled { lines.push("Run {name} hasn't settled, so more may come.") }
   }
 
-  lines.push("Book: {book.open_count()} open, {book.notes.size} cleared.")
+  lines.push("Book: {book.open_numbers().size} open, {book.cleared_numbers().size} cleared.")
   lines
+}
+
+// A paragraph for each employee who has some of these repairs.
+fn by_employee(book: Book, numbers: [Int], lines_for: fn([Int]) -> List<Text>) -> List<Text> {
+  var lines = List<Text>()
+  for employee, own in numbers.group_by(number => book.repair(number).posting.employee) {
+    if not lines.is_empty() { lines.push("") }
+    lines.push(employee)
+    lines.append(lines_for(own))
+  }
+
+  lines
+}
+
+fn rows(book: Book, numbers: [Int]) -> List<Text> {
+  indented_table(numbers.map(number => cells(book, number)), columns)
+}
+
+fn cells(book: Book, number: Int) -> List<Text> {
+  Repair { run, system, forced, forced_at, posting } = book.repair(number)
+  [
+    "{number}",
+    run,
+    system,
+    remedy(forced),
+    posting.amount,
+    posting.currency,
+    "forced at {forced_at}",
+  ]
+}
+
+fn nets(book: Book, numbers: [Int]) -> List<Text> {
+  by_currency = numbers.group_by(number => book.repair(number).posting.currency)
+  by_currency.keys().sorted().map(currency => {
+    to_make = amounts_forced(book, by_currency[currency], :abort)
+    to_reverse = amounts_forced(book, by_currency[currency], :commit)
+    "  Net: {amounts.net(to_make, to_reverse)} {currency}"
+  })
+}
+
+fn amounts_forced(book: Book, numbers: [Int], forced: Decision) -> List<Amount> {
+  numbers
+    .filter(number => book.repair(number).forced == forced)
+    .map(number => book.repair(number).posting.amount)
 }

@@ -1,4 +1,5 @@
 // forced-commit [--seed N] [--trace] [FILE] [--book FILE --run NAME]
+// forced-commit --book FILE --list
 //
 // Plays a scenario, and prints what happened and which postings need repair. A book keeps those
 // repairs from one command to the next.
@@ -6,7 +7,7 @@ import cli
 import io
 import printf
 import system
-import ./book { Refusal, refuse }
+import ./book { Book, Refusal, refuse }
 import ./book_file { NotSaved }
 import ./book_view
 import ./cluster { Cluster, is_cleared }
@@ -22,11 +23,12 @@ data Options {
   trace: Bool,            // also print every message
   book: cli.File?,        // the repair book
   run: Text?,             // play the scenario, and enter its repairs in the book
+  list: Bool,             // show the book's open repairs
 }
 
 Options is cli.Cli { file as "FILE", run as "--run NAME" }
 
-type BookCommand = run(name: Text)
+type BookCommand = run(name: Text) | list
 
 table Exit    | code: u8 {
   clean       | 0
@@ -59,6 +61,11 @@ fn exit_for(cluster: Cluster) -> Exit {
 
   if not cluster.is_settled() { return :unsettled }
   if cluster.open_reports().is_empty() { :clean } else { :has_report }
+}
+
+fn exit_for_list(kept: Book) -> Exit {
+  if kept.runs.values().has(false) { return :unsettled }
+  if kept.open_numbers().is_empty() { :clean } else { :has_report }
 }
 
 // Fails if any of it couldn't be written.
@@ -96,6 +103,7 @@ fn book_commands(options: Options) -> List<BookCommand> {
     commands.push(:run(name))
   }
 
+  if options.list { commands.push(:list) }
   commands
 }
 
@@ -109,18 +117,27 @@ fn play_scenario(options: Options) -> simulation.Simulation {
 fn carry_out(options: Options) -> u8 {
   commands = book_commands(options)
   path = options.book?.path() else {
-    if not commands.is_empty() { refuse("--run needs --book") }
+    if not commands.is_empty() { refuse("--run and --list need --book") }
     played = play_scenario(options)
     return finish(played.transcript, exit_for(played.cluster))
   }
 
-  [command] = commands else refuse("--book needs --run")
+  [command] = commands else refuse("--book needs exactly one of --run and --list")
+  is_for_scenario = options.file is not none or options.seed is not none or options.trace
+  if is_for_scenario and command is not :run(_) {
+    refuse("only --run takes a scenario, --seed or --trace")
+  }
+
   match command {
     :run(name) => {
       played = play_scenario(options)
       run = repairs.for_book(played.cluster, name)
       saved = book_file.update(path, may_create: true, (edit latest) => latest.enter(run))
       finish(book_view.with_ending(played.transcript, saved), exit_for(played.cluster))
+    }
+    :list => {
+      kept = book_file.read(path)
+      finish(book_view.with_ending(book_view.list(kept), kept), exit_for_list(kept))
     }
   }
 }

@@ -1,6 +1,6 @@
 // These tests run the real main on a simulated machine.
 import random
-import server/scenarios { CommandResult, read_file_bytes, run_command }
+import server/scenarios { CommandResult, read_file_bytes, run_command, write_file }
 
 const example: [u8] = embed "../examples/forced-commit.txt"
 
@@ -289,6 +289,7 @@ test "a book is kept over two months" with scenarios {
   with_tool(() => {
     expect on_book("--run 2027-01", january) == printing("january", 1)
     expect on_book("--run 2027-02", february) == printing("february", 3)
+    expect on_book("--list") == printing("list", 3)
     expect_refusal("--book book --run 2027-01", "2027-01", february_settled)
     expect on_book("--run 2027-02", february_settled).stdout
       .ends_with("\n\nBook: 7 open, 3 cleared.\n")
@@ -327,6 +328,11 @@ test "a wrong mix of options is refused, whether or not there's a book" with sce
     ("--book book --run 'feb 2027'", "one word"),
     ("--book book --run feb --run mar", "twice"),
     ("--book book --run feb missing.txt", "no such file"),
+    ("--list", "--book"),
+    ("--book book --list --run feb", "exactly one"),
+    ("--book book --list -", "only --run"),
+    ("--book book --list --seed 1", "only --run"),
+    ("--book book --list --trace", "only --run"),
   ]
 
   has_book = each(false, true)
@@ -341,5 +347,52 @@ test "a book that can't be saved exits with 101" with scenarios {
   with_tool(() => {
     run = run_command("--book nowhere/book --run jan", january)
     expect run.exit_code == 101 and run.stdout == "" and run.stderr.contains("couldn't be saved")
+  })
+}
+
+test "a missing book is refused, and so is a file that isn't a whole one" with scenarios {
+  commands: List<Text> = ["--list"]
+  with_tool(() => {
+    for command in commands { expect_refusal("--book book {command}", "there's no book") }
+    _ = on_book("--run jan", january)
+    whole = read_file_bytes("book") else panic("it was created")
+    for size in [0, whole.size / 2, whole.size - 1] {
+      write_file("book", whole[..size])
+      expect_refusal("--book book --run feb", "isn't a whole")
+      for command in commands { expect_refusal("--book book {command}", "isn't a whole") }
+    }
+  })
+}
+
+test "--list exits with 0 only if every run has settled and nothing is open" with scenarios {
+  with_tool(() => {
+    _ = on_book("--run dec", "{firm}\nrecover")
+    expect on_book("--list") == CommandResult { stdout: "Book: 0 open, 0 cleared.\n" }
+    _ = on_book("--run jan", january)
+    expect on_book("--list").exit_code == 1
+    _ = on_book("--run jan", concat([january, "clear france\nclear fr-pension"]))
+    expect on_book("--list") == CommandResult { stdout: "Book: 0 open, 4 cleared.\n" }
+    _ = on_book("--run feb", firm)
+    expect on_book("--list").exit_code == 3
+  })
+}
+
+test "repairs are numbered by override, and listed under exactly their employee's name"
+    with scenarios {
+  postings = "{"post hq 1 EUR Hal\npost france 1 EUR fay\n".repeat(7)}post lyon 5 CHF Fay"
+  steps = "wait for hq\nforce lyon abort\nforce france abort\nrecover\nclear paris"
+  expected = """
+    Fay
+       1  jan  france  make  10  EUR  forced at france
+      11  jan  lyon    make   5  CHF  forced at lyon
+      Net: 5 CHF
+      Net: 10 EUR
+
+    fay
+    """
+
+  with_tool(() => {
+    _ = on_book("--run jan", "{firm}\n{postings}\n{steps}")
+    expect on_book("--list").stdout.starts_with(expected)
   })
 }

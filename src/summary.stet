@@ -145,6 +145,6 @@ fn verdict(cluster: Cluster) -> Text {
   "{counts} The run hasn't settled, so more may come."
 }
 
-fn indented_table(rows: [List<Text>], alignments: [unicode.Align]) -> List<Text> {
+pub fn indented_table(rows: [List<Text>], alignments: [unicode.Align]) -> List<Text> {
   unicode.format_table(rows, alignments).lines().map(line => "  {line.trim_end()}")
 }
