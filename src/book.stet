@@ -2,6 +2,7 @@
 import bytes { Bytes }
 import ./messages { Decision }
 import ./payroll { Posting }
+import ./ranges { Range, numbers_in }
 
 // Systems go by name, since their positions may differ from one scenario to the next.
 pub data Repair { run: Text, system: Text, forced: Decision, forced_at: Text, posting: Posting }
@@ -62,6 +63,26 @@ fn Book.new_repairs(self, run: Run) -> List<Repair> {
   }
 
   run.repairs.filter(repair => not entered.has(repair.system))
+}
+
+// Clears all of these repairs, or none if any of them isn't open.
+pub fn Book.clear(edit self, chosen: [Range], note: Str) {
+  for range in chosen {
+    if range.first == 0 or range.last > @repairs.size { refuse(@why_unknown(range)) }
+  }
+
+  numbers = numbers_in(chosen)
+  for number in numbers {
+    if @notes.has(number) { refuse("repair {number} is already cleared") }
+  }
+
+  for number in numbers { @notes[number] = note }
+}
+
+fn Book.why_unknown(self, range: Range) -> Text {
+  unknown = if 1 <= range.first <= @repairs.size { @repairs.size + 1 } else { range.first }
+  if range.first == range.last { return "there's no repair {unknown}" }
+  "there's no repair {unknown}, which is in the range {range.first}-{range.last}"
 }
 
 pub fn refuse(take reason: Text) -> never { fail Refusal { reason } }

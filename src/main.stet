@@ -1,5 +1,6 @@
 // forced-commit [--seed N] [--trace] [FILE] [--book FILE --run NAME]
 // forced-commit --book FILE --list
+// forced-commit --book FILE --clear NUMBERS --note TEXT
 //
 // Plays a scenario, and prints what happened and which postings need repair. A book keeps those
 // repairs from one command to the next.
@@ -7,11 +8,13 @@ import cli
 import io
 import printf
 import system
+import unicode
 import ./book { Book, Refusal, refuse }
 import ./book_file { NotSaved }
 import ./book_view
 import ./cluster { Cluster, is_cleared }
 import ./payroll { SystemId, root }
+import ./ranges { Range }
 import ./repairs { ended_wrongly }
 import ./scenario
 import ./simulation
@@ -24,11 +27,15 @@ data Options {
   book: cli.File?,        // the repair book
   run: Text?,             // play the scenario, and enter its repairs in the book
   list: Bool,             // show the book's open repairs
+  clear: Text?,           // clear these repairs, such as 1,4-6
+  note: Text?,            // why they're cleared
 }
 
-Options is cli.Cli { file as "FILE", run as "--run NAME" }
+Options is cli.Cli {
+  file as "FILE", run as "--run NAME", clear as "--clear NUMBERS", note as "--note TEXT"
+}
 
-type BookCommand = run(name: Text) | list
+type BookCommand = run(name: Text) | list | clear(List<Range>, note: Text)
 
 table Exit    | code: u8 {
   clean       | 0
@@ -104,6 +111,17 @@ fn book_commands(options: Options) -> List<BookCommand> {
   }
 
   if options.list { commands.push(:list) }
+  if options.clear is some(numbers) {
+    note = options.note else refuse("--clear needs --note")
+    if unicode.trim(note).is_empty() or note.chars.any(scenario.is_line_break) {
+      refuse("the note has to be one line, and not blank")
+    }
+
+    commands.push(:clear(ranges.parse(numbers), note))
+  } else if options.note is not none {
+    refuse("--note needs --clear")
+  }
+
   commands
 }
 
@@ -117,12 +135,12 @@ fn play_scenario(options: Options) -> simulation.Simulation {
 fn carry_out(options: Options) -> u8 {
   commands = book_commands(options)
   path = options.book?.path() else {
-    if not commands.is_empty() { refuse("--run and --list need --book") }
+    if not commands.is_empty() { refuse("--run, --list and --clear need --book") }
     played = play_scenario(options)
     return finish(played.transcript, exit_for(played.cluster))
   }
 
-  [command] = commands else refuse("--book needs exactly one of --run and --list")
+  [command] = commands else refuse("--book needs exactly one of --run, --list and --clear")
   is_for_scenario = options.file is not none or options.seed is not none or options.trace
   if is_for_scenario and command is not :run(_) {
     refuse("only --run takes a scenario, --seed or --trace")
@@ -138,6 +156,10 @@ fn carry_out(options: Options) -> u8 {
     :list => {
       kept = book_file.read(path)
       finish(book_view.with_ending(book_view.list(kept), kept), exit_for_list(kept))
+    }
+    :clear(chosen, note) => {
+      saved = book_file.update(path, may_create: false, (edit latest) => latest.clear(chosen, note))
+      finish(book_view.with_ending([], saved), :clean)
     }
   }
 }

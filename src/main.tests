@@ -290,9 +290,13 @@ test "a book is kept over two months" with scenarios {
     expect on_book("--run 2027-01", january) == printing("january", 1)
     expect on_book("--run 2027-02", february) == printing("february", 3)
     expect on_book("--list") == printing("list", 3)
+    expect on_book("--clear 1,4-6,5 --note 'Journal 88, March payslip'") == CommandResult {
+      stdout: "Run 2027-02 hasn't settled, so more may come.\nBook: 4 open, 4 cleared.\n",
+    }
+
+    expect_refusal("--book book --clear 3,6 --note 'Journal 89'", "repair 6 is already cleared")
     expect_refusal("--book book --run 2027-01", "2027-01", february_settled)
-    expect on_book("--run 2027-02", february_settled).stdout
-      .ends_with("\n\nBook: 7 open, 3 cleared.\n")
+    expect on_book("--run 2027-02", february_settled) == printing("february-settled", 1)
   })
 }
 
@@ -333,6 +337,18 @@ test "a wrong mix of options is refused, whether or not there's a book" with sce
     ("--book book --list -", "only --run"),
     ("--book book --list --seed 1", "only --run"),
     ("--book book --list --trace", "only --run"),
+    ("--clear 1 --note paid", "--book"),
+    ("--note paid", "--clear"),
+    ("--book book --run feb --note paid", "--clear"),
+    ("--book book --clear 1", "--note"),
+    ("--book book --clear 1 --note ''", "blank"),
+    ("--book book --clear 1 --note ' \t\u{a0}'", "blank"),
+    ("--book book --clear 1 --note 'paid\n'", "one line"),
+    ("--book book --clear 1 --note 'a\rb'", "one line"),
+    ("--book book --clear 1 --note 'a\u{2028}b'", "one line"),
+    ("--book book --clear 1 --clear 2 --note paid", "twice"),
+    ("--book book --clear 1 --note paid --list", "exactly one"),
+    ("--book book --clear 1 2 --note paid", "only --run"),
   ]
 
   has_book = each(false, true)
@@ -351,7 +367,7 @@ test "a book that can't be saved exits with 101" with scenarios {
 }
 
 test "a missing book is refused, and so is a file that isn't a whole one" with scenarios {
-  commands: List<Text> = ["--list"]
+  commands: List<Text> = ["--list", "--clear 1 --note paid"]
   with_tool(() => {
     for command in commands { expect_refusal("--book book {command}", "there's no book") }
     _ = on_book("--run jan", january)
@@ -394,5 +410,27 @@ test "repairs are numbered by override, and listed under exactly their employee'
   with_tool(() => {
     _ = on_book("--run jan", "{firm}\n{postings}\n{steps}")
     expect on_book("--list").stdout.starts_with(expected)
+  })
+}
+
+test "one unknown number refuses the whole of a --clear" with scenarios {
+  cases: List<(Text, Text)> = [
+    ("1,5", "no repair 5"),
+    ("1,0", "no repair 0"),
+    ("0-2", "no repair 0"),
+    ("7-8", "no repair 7"),
+    ("1-9223372036854775807", "no repair 5, which is in the range 1-9223372036854775807"),
+    ("1,99999999999999999999", "99999999999999999999"),
+    ("1,4-2", "4-2"),
+  ]
+
+  with_tool(() => {
+    _ = on_book("--run jan", january)
+    for (numbers, reason) in cases {
+      expect_refusal("--book book --clear {numbers} --note paid", reason)
+    }
+
+    expect on_book("--clear 1-4 --note paid")
+      == CommandResult { stdout: "Book: 0 open, 4 cleared.\n" }
   })
 }

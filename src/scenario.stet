@@ -171,8 +171,8 @@ fn parse_percent(word: Str) -> Percent {
   refuse("'{word}' isn't a share from 0% to 100%")
 }
 
-fn is_line_break(char: Char) -> Bool {
-  char is '\r' | '\u{b}' | '\u{c}' | '\u{85}' | '\u{2028}' | '\u{2029}'
+pub fn is_line_break(char: Char) -> Bool {
+  char is '\n' | '\r' | '\u{b}' | '\u{c}' | '\u{85}' | '\u{2028}' | '\u{2029}'
 }
 
 fn refuse(take text: Text) -> never { fail Problem { text } }

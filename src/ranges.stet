@@ -1,0 +1,29 @@
+// Repairs' numbers as a clerk writes them, such as 1,4-6.
+import ./book { refuse }
+
+pub data Range { first: Int, last: Int } where 0 <= first <= last
+
+pub fn parse(text: Str) -> List<Range> { text.split(',').map(part => parse_range(part)) }
+
+fn parse_range(part: Str) -> Range {
+  (start, end) = part.cut('-')
+  (first, last) = (parse_number(start, part), parse_number(end else start, part))
+  if first > last { refuse("the range {part} runs backwards") }
+  Range { first, last }
+}
+
+fn parse_number(digits: Str, part: Str) -> Int {
+  if digits.parse_digits(10) is some(value) and Int.of(value) is some(number) { return number }
+  refuse("'{part}' isn't a repair's number, or a range of them such as 4-6")
+}
+
+// It goes through each number once, however many of the ranges overlap there.
+pub fn numbers_in(ranges: [Range]) -> List<Int> {
+  var numbers = List<Int>(), next = 0
+  for range in ranges.sorted_by(range => range.first) {
+    for number in max(next, range.first)..range.last + 1 { numbers.push(number) }
+    next = max(next, range.last + 1)
+  }
+
+  numbers
+}
