@@ -17,6 +17,10 @@ pub fn list(book: Book) -> List<Text> {
   by_employee(book, book.open_numbers(), numbers => rows(book, numbers) + nets(book, numbers))
 }
 
+pub fn history(book: Book) -> List<Text> {
+  by_employee(book, book.cleared_numbers(), numbers => rows(book, numbers))
+}
+
 // Adds what every command on the book ends with.
 pub fn with_ending(take lines: List<Text>, book: Book) -> List<Text> {
   if not lines.is_empty() { lines.push("") }
@@ -46,15 +50,10 @@ fn rows(book: Book, numbers: [Int]) -> List<Text> {
 
 fn cells(book: Book, number: Int) -> List<Text> {
   Repair { run, system, forced, forced_at, posting } = book.repair(number)
-  [
-    "{number}",
-    run,
-    system,
-    remedy(forced),
-    posting.amount,
-    posting.currency,
-    "forced at {forced_at}",
-  ]
+  var row: List<Text> = ["{number}", run, system, remedy(forced), posting.amount, posting.currency]
+  row.push("forced at {forced_at}")
+  if book.notes.get(number) is some(note) { row.push(note) }
+  row
 }
 
 fn nets(book: Book, numbers: [Int]) -> List<Text> {

@@ -1,6 +1,7 @@
 // forced-commit [--seed N] [--trace] [FILE] [--book FILE --run NAME]
 // forced-commit --book FILE --list
 // forced-commit --book FILE --clear NUMBERS --note TEXT
+// forced-commit --book FILE --history
 //
 // Plays a scenario, and prints what happened and which postings need repair. A book keeps those
 // repairs from one command to the next.
@@ -29,13 +30,14 @@ data Options {
   list: Bool,             // show the book's open repairs
   clear: Text?,           // clear these repairs, such as 1,4-6
   note: Text?,            // why they're cleared
+  history: Bool,          // show the book's cleared repairs
 }
 
 Options is cli.Cli {
   file as "FILE", run as "--run NAME", clear as "--clear NUMBERS", note as "--note TEXT"
 }
 
-type BookCommand = run(name: Text) | list | clear(List<Range>, note: Text)
+type BookCommand = run(name: Text) | list | clear(List<Range>, note: Text) | history
 
 table Exit    | code: u8 {
   clean       | 0
@@ -111,6 +113,7 @@ fn book_commands(options: Options) -> List<BookCommand> {
   }
 
   if options.list { commands.push(:list) }
+  if options.history { commands.push(:history) }
   if options.clear is some(numbers) {
     note = options.note else refuse("--clear needs --note")
     if unicode.trim(note).is_empty() or note.chars.any(scenario.is_line_break) {
@@ -135,12 +138,13 @@ fn play_scenario(options: Options) -> simulation.Simulation {
 fn carry_out(options: Options) -> u8 {
   commands = book_commands(options)
   path = options.book?.path() else {
-    if not commands.is_empty() { refuse("--run, --list and --clear need --book") }
+    if not commands.is_empty() { refuse("--run, --list, --clear and --history need --book") }
     played = play_scenario(options)
     return finish(played.transcript, exit_for(played.cluster))
   }
 
-  [command] = commands else refuse("--book needs exactly one of --run, --list and --clear")
+  [command] =
+    commands else refuse("--book needs exactly one of --run, --list, --clear and --history")
   is_for_scenario = options.file is not none or options.seed is not none or options.trace
   if is_for_scenario and command is not :run(_) {
     refuse("only --run takes a scenario, --seed or --trace")
@@ -160,6 +164,10 @@ fn carry_out(options: Options) -> u8 {
     :clear(chosen, note) => {
       saved = book_file.update(path, may_create: false, (edit latest) => latest.clear(chosen, note))
       finish(book_view.with_ending([], saved), :clean)
+    }
+    :history => {
+      kept = book_file.read(path)
+      finish(book_view.with_ending(book_view.history(kept), kept), :clean)
     }
   }
 }

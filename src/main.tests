@@ -297,6 +297,7 @@ test "a book is kept over two months" with scenarios {
     expect_refusal("--book book --clear 3,6 --note 'Journal 89'", "repair 6 is already cleared")
     expect_refusal("--book book --run 2027-01", "2027-01", february_settled)
     expect on_book("--run 2027-02", february_settled) == printing("february-settled", 1)
+    expect on_book("--history") == printing("history", 0)
   })
 }
 
@@ -349,6 +350,9 @@ test "a wrong mix of options is refused, whether or not there's a book" with sce
     ("--book book --clear 1 --clear 2 --note paid", "twice"),
     ("--book book --clear 1 --note paid --list", "exactly one"),
     ("--book book --clear 1 2 --note paid", "only --run"),
+    ("--history", "--book"),
+    ("--book book --history --list", "exactly one"),
+    ("--book book --history --seed 1", "only --run"),
   ]
 
   has_book = each(false, true)
@@ -367,7 +371,7 @@ test "a book that can't be saved exits with 101" with scenarios {
 }
 
 test "a missing book is refused, and so is a file that isn't a whole one" with scenarios {
-  commands: List<Text> = ["--list", "--clear 1 --note paid"]
+  commands: List<Text> = ["--list", "--history", "--clear 1 --note paid"]
   with_tool(() => {
     for command in commands { expect_refusal("--book book {command}", "there's no book") }
     _ = on_book("--run jan", january)
@@ -432,5 +436,28 @@ test "one unknown number refuses the whole of a --clear" with scenarios {
 
     expect on_book("--clear 1-4 --note paid")
       == CommandResult { stdout: "Book: 0 open, 4 cleared.\n" }
+  })
+}
+
+test "a repair keeps its first note, though a replay clears its report" with scenarios {
+  expected = """
+    Amélie Roux
+      1  jan  france  reverse  3100.00  EUR  forced at france  cleared in the scenario
+
+    Luc Martin
+      2  jan  france  reverse  45.5  EUR  forced at france  cleared in the scenario
+      3  jan  france  reverse  45.5  EUR  forced at france  -45.5  "reçu"
+
+    Book: 1 open, 3 cleared.
+
+    """
+
+  with_tool(() => {
+    _ = on_book("--run jan", january)
+    expect on_book("--history") == CommandResult { stdout: "Book: 4 open, 0 cleared.\n" }
+    _ = on_book(`--clear 3 --note '-45.5  "reçu"'`)
+    _ = on_book("--run jan", concat([january, "clear france"]))
+    _ = on_book("--run jan", january)
+    expect on_book("--history") == CommandResult { stdout: expected }
   })
 }
