@@ -8,12 +8,14 @@ import ./book { Book, refuse }
 pub data NotSaved { cause: io.Error }
 
 pub fn read(path: Path, may_create: Bool = false) -> Book {
-  saved = io.read(path) catch e {
-    if e.reason is :missing { return book_in(none, path, may_create) }
-    refuse("the book can't be read: {e}")
-  }
-
+  saved = contents_of(path) catch e { refuse("the book can't be read: {e}") }
   book_in(saved, path, may_create)
+}
+
+fn contents_of(path: Path) -> List<u8>? {
+  stat = try io.stat(path)
+  if stat.kind != :file { fail io.error(path, :not_file) }  // A pipe or a device may never end.
+  io.read(path)
 }
 
 // Saves all of the change or none of it, while other commands wait. Returns the book as it was

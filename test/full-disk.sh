@@ -13,3 +13,11 @@ for steps in 'force france abort;recover' 'force france abort' 'recover'; do
     exit 1
   fi
 done
+
+# The book is saved first, so its change stands.
+code=0
+echo "$firm;force france abort;recover" | tr ';' '\n' |
+  "$PROGRAM" --book book --run jan > /dev/full 2> err || code=$?
+[ "$code" = 101 ]
+grep -q 'standard output' err
+[ "$("$PROGRAM" --book book --history)" = 'Book: 1 open, 0 cleared.' ]

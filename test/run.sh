@@ -40,3 +40,9 @@ expect_text err "isn't UTF-8"
 
 expect_exit 0 "$PROGRAM" --help
 expect_text out usage
+
+mkfifo pipe
+expect_exit 2 timeout 20 "$PROGRAM" --book pipe --list
+expect_exit 2 timeout 20 "$PROGRAM" --book pipe --run jan scenario
+expect_exit 101 "$PROGRAM" --book scenario/book --run jan scenario
+expect_text err "couldn't be saved"
