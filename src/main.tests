@@ -504,3 +504,103 @@ test "a kill, a power cut or a failing disk leaves the old book or the new one" 
     check_all_or_nothing("--book book {command}", february_settled, book_reads)
   })
 }
+
+// A row of --list or --history without its number: run, system, remedy and so on.
+data ModelRepair { run: Text, system: Text, employee: Text, details: Text }
+
+type ModelBook {
+  repairs: List<ModelRepair> = [],
+  notes: List<Text> = [],
+  settled: Set<Text> = Set(),
+}
+
+// Reads the repairs off what a scenario prints without a book.
+fn printed_repairs(run: Str, output: Str) -> List<ModelRepair> {
+  var found = List<ModelRepair>()
+  for paragraph in output.split_text("\n\n") {
+    if not paragraph.starts_with("An operator forced") { continue }
+    lines = paragraph.lines()
+    remedy = if lines[0].contains("Reverse") { "reverse" } else { "make" }
+    at = lines[0].words().list()[5].trim_suffix(",")
+    for row in lines[1..].filter(line => not line.contains("no postings")) {
+      words = row.words().list()
+      found.push(ModelRepair {
+        run,
+        system: words[0],
+        employee: words[1..words.size - 2].join(" "),
+        details: "{remedy} {words.last_items(2).join(" ")} forced at {at}",
+      })
+    }
+  }
+
+  found
+}
+
+// Returns false if the ticket has it refused.
+fn ModelBook.enter(edit self, run: Str, reported: [ModelRepair], is_settled: Bool) -> Bool {
+  had = @repairs.filter(repair => repair.run == run)
+  for old_one in had {
+    now = reported.filter(repair => repair.system == old_one.system)
+    if now != had.filter(repair => repair.system == old_one.system) { return false }
+  }
+
+  if @settled.has(run) and reported.size > had.size { return false }
+  @repairs.append(reported.filter(repair => not had.has(repair)))
+  @notes.grow_to(@repairs.size, "")
+  if is_settled { @settled.add(run) }
+  true
+}
+
+// The rows that a command prints, each after its employee and without its padding.
+fn printed_rows(command: Str) -> List<Text> {
+  var rows = List<Text>(), employee = ""
+  for line in on_book(command).stdout.lines() {
+    if not line.starts_with(" ") { employee = line }
+    if line.contains("forced at") { rows.push("{employee}: {line.words().list().join(" ")}") }
+  }
+
+  rows.sorted()
+}
+
+fn ModelBook.expect_printed(self) {
+  var open = List<Text>(), cleared = List<Text>()
+  for index, repair in @repairs {
+    row = "{repair.employee}: {index + 1} {repair.run} {repair.system} {repair.details}"
+    if @notes[index] == "" { open.push(row) } else { cleared.push("{row} {@notes[index]}") }
+  }
+
+  expect printed_rows("--list") == open.sorted()
+  expect printed_rows("--history") == cleared.sorted()
+}
+
+// Each month's storm is played again and again, and stopped at different points.
+test "the book agrees with a model that's kept from the printed lists" (seed: u32) with scenarios {
+  with_tool(() => {
+    var rng = random.new(seed), model = ModelBook {}
+    for month in 0..12 {
+      script = random_script(edit rng)
+      for _ in 0..4 {
+        ending = if rng.below(3) == 0 { "recover" } else { "wait {rng.below(20)}" }
+        (text, to_clear) =
+          (script.text.replace("recover", ending), "s{rng.below(script.rows.size)}")
+        plain = run_command("--seed {month}", text)
+        reported = printed_repairs("m{month}", plain.stdout)
+        is_entered = model.enter("m{month}", reported, plain.exit_code != 3)
+        run = on_book("--run m{month} --seed {month}", "{text}clear {to_clear}")
+        expect (run.exit_code != 2) == is_entered
+        for index, repair in model.repairs {
+          is_cleared = run.stdout.contains("clears the report on {repair.system}\n")
+          if is_cleared and repair.run == "m{month}" and model.notes[index] == "" {
+            model.notes[index] = "cleared in the scenario"
+          }
+        }
+      }
+
+      index = rng.below(model.notes.size + 1)
+      is_open = model.notes.get(index) == ""
+      expect on_book("--clear {index + 1} --note n{month}").exit_code == if is_open { 0 } else { 2 }
+      if is_open { model.notes[index] = "n{month}" }
+      model.expect_printed()
+    }
+  })
+}
