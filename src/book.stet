@@ -2,7 +2,7 @@
 import bytes { Bytes }
 import ./messages { Decision }
 import ./payroll { Posting }
-import ./ranges { Range, numbers_in }
+import ./ranges { Range, covers, numbers_in }
 
 // Systems go by name, since their positions may differ from one scenario to the next.
 pub data Repair { run: Text, system: Text, forced: Decision, forced_at: Text, posting: Posting }
@@ -22,6 +22,34 @@ pub type Book {
   // The note of each cleared repair, by its number.
   pub readonly notes: Map<Int, Text>,
 }
+  // Otherwise a new repair could start out cleared.
+  claim every number, _ in @notes { 1 <= number <= @repairs.size }
+  claim every method { is_later(old self, self) }
+
+// Each repair has kept its number, each cleared one its note, and each settled run is still
+// settled.
+pub spec fn is_later(was: Book, now: Book) -> Bool {
+  was.repairs.is_prefix_of(now.repairs)
+    and (every number, note in was.notes { now.notes.get(number) == note })
+    and (every name, is_settled in was.runs {
+      now.runs.get(name) == true or now.runs.get(name) == is_settled
+    })
+}
+
+pub spec fn is_open(book: Book, number: Int) -> Bool {
+  1 <= number <= book.repairs.size and not book.notes.has(number)
+}
+
+spec fn repairs_at(repairs: [Repair], run: Text, system: Text) -> [Repair] {
+  repairs.filter(repair => repair.run == run).filter(repair => repair.system == system)
+}
+
+// A replay changes no system that was entered, and adds none to a run that had settled.
+spec fn agrees_at(book: Book, run: Run, system: Text) -> Bool {
+  entered = repairs_at(book.repairs, run.name, system)
+  entered == repairs_at(run.repairs, run.name, system)
+    or (entered.is_empty() and book.runs.get(run.name) != true)
+}
 
 pub Book is Bytes { is_saved = true }
 
@@ -29,7 +57,11 @@ pub fn Book.new() -> Book { Book { runs: Map(), repairs: [], notes: Map() } }
 
 pub fn Book.repair(self, number: Int) -> read Repair { @repairs[number - 1] }
 
-pub fn Book.open_numbers(self) -> List<Int> { @numbers().filter(number => not @notes.has(number)) }
+pub fn Book.open_numbers(self) -> List<Int> {
+  claim every number: Int { result.has(number) == is_open(self, number) }
+
+  @numbers().filter(number => not @notes.has(number))
+}
 
 pub fn Book.cleared_numbers(self) -> List<Int> { @numbers().filter(number => @notes.has(number)) }
 
@@ -37,24 +69,88 @@ fn Book.numbers(self) -> List<Int> { List.filled_by(@repairs.size, index => inde
 
 // Adds the repairs of the systems that are new to this run, and clears what its scenario cleared.
 pub fn Book.enter(edit self, run: Run) {
+  claim succeeds == every system: Text { agrees_at(old self, run, system) }
+  claim if fails { identical(self, old self) }
+
+  // However often it's played, the run has each reported repair once, and no other.
+  claim if succeeds {
+    every system: Text {
+      repairs_at(@repairs, run.name, system) == repairs_at(run.repairs, run.name, system)
+    }
+  }
+
+  claim every repair in @repairs[(old @repairs).size..] { repair.run == run.name }
+  claim if succeeds {
+    every name: Text {
+      was = (old @runs).get(name)
+      @runs.get(name) == if name == run.name { some(run.is_settled or was == true) } else { was }
+    }
+  }
+
+  // It clears just the open repairs whose reports the scenario cleared.
+  claim if succeeds {
+    every index, repair in @repairs {
+      if not (old @notes).has(index + 1) {
+        if repair.run == run.name and run.cleared_systems.has(repair.system) {
+          @notes.get(index + 1) == "cleared in the scenario"
+        } else {
+          is_open(self, index + 1)
+        }
+      }
+    }
+  }
+
   added = @new_repairs(run)
   had_settled = @runs.get(run.name) == true
   if had_settled and added.first() is some(repair) {
+    prove not agrees_at(self, run, repair.system)
     refuse("run {run.name} had settled, but would now gain repairs at {repair.system}")
   }
 
   @runs[run.name] = had_settled or run.is_settled
   @repairs.append(added)
   for index, repair in @repairs {
-    is_cleared = repair.run == run.name and run.cleared_systems.has(repair.system)
-    if is_cleared and not @notes.has(index + 1) { @notes[index + 1] = "cleared in the scenario" }
+    invariant every number: Int {
+      if 1 <= number <= index
+          and not (old @notes).has(number)
+          and run.clears(@repairs[number - 1]) {
+        @notes.get(number) == "cleared in the scenario"
+      } else {
+        @notes.get(number) == (old @notes).get(number)
+      }
+    }
+
+    if run.clears(repair) and not @notes.has(index + 1) {
+      @notes[index + 1] = "cleared in the scenario"
+    }
   }
+}
+
+fn Run.clears(self, repair: Repair) -> Bool {
+  repair.run == @name and @cleared_systems.has(repair.system)
 }
 
 // Fails unless each system that was entered for this run has the same repairs as it had then.
 fn Book.new_repairs(self, run: Run) -> List<Repair> {
-  entered = @repairs.filter(repair => repair.run == run.name).group_by(repair => repair.system)
-  reported = run.repairs.group_by(repair => repair.system)
+  claim fails == any system: Text {
+    had = repairs_at(@repairs, run.name, system)
+    not had.is_empty() and had != repairs_at(run.repairs, run.name, system)
+  }
+
+  claim if succeeds {
+    every repair in result { repair.run == run.name }
+  }
+
+  claim if succeeds {
+    every system: Text {
+      is_new = repairs_at(@repairs, run.name, system).is_empty()
+      repairs_at(result, run.name, system)
+        == if is_new { repairs_at(run.repairs, run.name, system) } else { [] }
+    }
+  }
+
+  entered = by_system(@repairs, run.name)
+  reported = by_system(run.repairs, run.name)
   for system, repairs in entered {
     if reported.get(system) != repairs {
       change = if reported.has(system) { "different ones" } else { "none" }
@@ -62,12 +158,58 @@ fn Book.new_repairs(self, run: Run) -> List<Repair> {
     }
   }
 
-  run.repairs.filter(repair => not entered.has(repair.system))
+  added = run.repairs.filter(repair => not entered.has(repair.system))
+  prove every system: Text {
+    repairs_at(added, run.name, system)
+      == if entered.has(system) { [] } else { repairs_at(run.repairs, run.name, system) }
+  } by {
+    keeps_whole_systems(run.repairs, run.name, system, entered)
+  }
+
+  added
+}
+
+proof fn keeps_whole_systems(
+  repairs: [Repair],
+  run: Text,
+  system: Text,
+  left_out: Map<Text, List<Repair>>,
+) {
+  decreases repairs.size
+  claim repairs_at(repairs.filter(repair => not left_out.has(repair.system)), run, system)
+    == if left_out.has(system) { [] } else { repairs_at(repairs, run, system) }
+
+  if not repairs.is_empty() {
+    keeps_whole_systems(repairs[..repairs.size - 1], run, system, left_out)
+  }
+}
+
+fn by_system(repairs: [Repair], run: Text) -> Map<Text, List<Repair>> {
+  claim every system: Text {
+    own = repairs_at(repairs, run, system)
+    if own.is_empty() { not result.has(system) } else { result.get(system) == own }
+  }
+
+  repairs.filter(repair => repair.run == run).group_by(repair => repair.system)
 }
 
 // Clears all of these repairs, or none if any of them isn't open.
 pub fn Book.clear(edit self, chosen: [Range], note: Str) {
+  claim succeeds == every number: Int { not covers(chosen, number) or is_open(old self, number) }
+  claim if fails { identical(self, old self) }
+  claim identical(@repairs, old @repairs) and identical(@runs, old @runs)
+  claim if succeeds {
+    every number: Int {
+      if covers(chosen, number) {
+        @notes.get(number) == note
+      } else {
+        @notes.get(number) == (old @notes).get(number)
+      }
+    }
+  }
+
   for range in chosen {
+    prove covers(chosen, range.first) and covers(chosen, range.last)
     if range.first == 0 or range.last > @repairs.size { refuse(@why_unknown(range)) }
   }
 
@@ -76,7 +218,17 @@ pub fn Book.clear(edit self, chosen: [Range], note: Str) {
     if @notes.has(number) { refuse("repair {number} is already cleared") }
   }
 
-  for number in numbers { @notes[number] = note }
+  for done, number in numbers {
+    invariant every other: Int {
+      if numbers[..done].has(other) {
+        @notes.get(other) == note
+      } else {
+        @notes.get(other) == (old @notes).get(other)
+      }
+    }
+
+    @notes[number] = note
+  }
 }
 
 fn Book.why_unknown(self, range: Range) -> Text {

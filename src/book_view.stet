@@ -23,6 +23,8 @@ pub fn history(book: Book) -> List<Text> {
 
 // Adds what every command on the book ends with.
 pub fn with_ending(take lines: List<Text>, book: Book) -> List<Text> {
+  claim (old lines).is_prefix_of(result)
+
   if not lines.is_empty() { lines.push("") }
   for name, is_settled in book.runs {
     if not is_settled { lines.push("Run {name} hasn't settled, so more may come.") }

@@ -175,10 +175,24 @@ fn carry_out(options: Options) -> u8 {
 fn main() -> u8 {
   claim after scenario.parse returned parsed { simulation.play(scenario: parsed) called }
   claim every simulation.play returned played {
-    if print returned _ { is_right_code(played.cluster, result) } else { result == 101 }
+    if book_file.update never failed {
+      if print returned _ { is_right_code(played.cluster, result) } else { result == 101 }
+    }
   }
 
-  claim after simulation.play returned played { print(played.transcript) called }
+  claim after simulation.play returned played {
+    print(played.transcript) called
+      or book_file.update failed
+      or book_view.with_ending(played.transcript, _) called
+  }
+
+  claim after book_view.with_ending returned lines { print(lines) called }
+  claim every read_options returned options {
+    if options.book is none {
+      book_file.update never called and book_view.with_ending never called
+    }
+  }
+
   claim print.calls.size <= 1
   claim never uses Console.print except [print, cli.read, cli.report]
   claim never uses Stdout except [print, cli.read, cli.report]

@@ -17,11 +17,31 @@ fn parse_number(digits: Str, part: Str) -> Int {
   refuse("'{part}' isn't a repair's number, or a range of them such as 4-6")
 }
 
+pub spec fn covers(ranges: [Range], number: Int) -> Bool {
+  any range in ranges { range.first <= number <= range.last }
+}
+
 // It goes through each number once, however many of the ranges overlap there.
 pub fn numbers_in(ranges: [Range]) -> List<Int> {
+  claim every number: Int { result.has(number) == covers(ranges, number) }
+
+  sorted = ranges.sorted_by(range => range.first)
   var numbers = List<Int>(), next = 0
-  for range in ranges.sorted_by(range => range.first) {
-    for number in max(next, range.first)..range.last + 1 { numbers.push(number) }
+  for done, range in sorted {
+    invariant every number: Int { numbers.has(number) == covers(sorted[..done], number) }
+    invariant next == 0 or any earlier in 0..done { sorted[earlier].last + 1 == next }
+
+    start = max(next, range.first)
+    spec before = numbers
+    prove every number in range.first..start { before.has(number) }
+    for number in start..range.last + 1 {
+      invariant every other: Int {
+        numbers.has(other) == (before.has(other) or start <= other < number)
+      }
+
+      numbers.push(number)
+    }
+
     next = max(next, range.last + 1)
   }
 
