@@ -52,6 +52,8 @@ fn book_in(saved: [u8]?, path: Path, may_create: Bool) -> Book {
 }
 
 fn encode(kept: Book) -> List<u8> {
+  claim decode(result) == kept
+
   body = bytes.encode(kept)
   concat([crc.crc32(0, body).be_bytes(), body])
 }

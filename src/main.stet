@@ -73,6 +73,10 @@ fn exit_for(cluster: Cluster) -> Exit {
 }
 
 fn exit_for_list(kept: Book) -> Exit {
+  spec has_unsettled = any name: Text { kept.runs.get(name) == false }
+  spec has_open = any number: Int { book.is_open(kept, number) }
+  claim result.code == if has_unsettled { 3 } else if has_open { 1 } else { 0 }
+
   if kept.runs.values().has(false) { return :unsettled }
   if kept.open_numbers().is_empty() { :clean } else { :has_report }
 }
@@ -196,6 +200,20 @@ fn main() -> u8 {
   claim print.calls.size <= 1
   claim never uses Console.print except [print, cli.read, cli.report]
   claim never uses Stdout except [print, cli.read, cli.report]
+
+  // Whatever is saved follows from the book that was read in the same turn, and nothing is printed
+  // unless it was saved.
+  claim never uses files except [files.read, book_file.update]
+  claim book_file.update.calls.size <= 1
+  claim before book_file.encode(now) {
+    last book_file.book_in returned was and book.is_later(was, now)
+  }
+
+  claim if book_file.update failed { print never called and (result == 2 or result == 101) }
+  claim before Book.enter(_, run) { last repairs.for_book returned reported and run == reported }
+  claim before repairs.for_book(cluster, _) {
+    last simulation.play returned played and identical(cluster, played.cluster)
+  }
 
   options = read_options() catch e { return cli.report(e) }
   carry_out(options) catch e {

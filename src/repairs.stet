@@ -79,20 +79,65 @@ pub fn by_override(cluster: Cluster) -> Map<Override, List<Report>> {
   groups
 }
 
-// Cleared reports are included, in the places that they'd have in the list.
 pub fn for_book(cluster: Cluster, name: Str) -> Run {
+  claim result.name == name and result.is_settled == cluster.is_settled()
+  claim result.repairs == all_reports(cluster).flat_map(report => repairs_in(cluster, report, name))
+  claim every system: Text {
+    result.cleared_systems.has(system) == any id: SystemId {
+      is_cleared(cluster, id) and cluster.tree.systems.get(id)?.name == system
+    }
+  }
+
   head = cluster.nodes[root]
-  reports = head.reports.values().sorted_by(list_order)
   cleared = head.reports.keys().filter(id => not head.open_reports.has(id))
   Run {
     name,
     is_settled: cluster.is_settled(),
-    repairs: reports.flat_map(report => repairs_in(cluster, report, name)),
+    repairs: all_reports(cluster).flat_map(report => repairs_in(cluster, report, name)),
     cleared_systems: Set.of(cleared.map(id => cluster.tree.systems[id].name)),
   }
 }
 
+// Each report that has reached the root, in the order that the list would have if none were
+// cleared.
+fn all_reports(cluster: Cluster) -> List<Report> {
+  claim every report in result { belongs_under(cluster, report, report.override) }
+  claim every id: SystemId {
+    result.count(report => report.system == id) == Int(cluster.nodes[root].reports.has(id))
+  }
+
+  head = cluster.nodes[root]
+  reports = head.reports.values()
+  prove every id, report in head.reports {
+    report.system == id and belongs_under(cluster, report, report.override)
+  } by {
+    guarantees.reports_are_exact(cluster, id)
+  }
+
+  prove reports.map(report => report.system) == head.reports.keys()
+  prove every id: SystemId {
+    reports.count(report => report.system == id) == Int(head.reports.has(id))
+  } by {
+    prove reports.count(report => report.system == id)
+      == reports.map(report => report.system).count(system => system == id)
+  }
+
+  reports.sorted_by(list_order)
+}
+
 fn repairs_in(cluster: Cluster, report: Report, run: Str) -> List<Repair> {
+  // Each posting that the scenario gave this system becomes one repair.
+  claim if belongs_under(cluster, report, report.override) {
+    system = cluster.tree.systems[report.system]
+    result.map(repair => repair.posting) == system.postings
+      and (every repair in result {
+        repair.run == run
+          and repair.system == system.name
+          and repair.forced_at == cluster.tree.systems[report.override.at].name
+          and cluster.nodes[report.system].books == :ended(repair.forced)
+      })
+  }
+
   report.postings.value.map(posting => Repair {
     run,
     system: cluster.name_of(report.system),
