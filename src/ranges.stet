@@ -33,6 +33,8 @@ pub fn numbers_in(ranges: [Range]) -> List<Int> {
 
     start = max(next, range.first)
     spec before = numbers
+
+    // What it skips was part of an earlier range.
     prove every number in range.first..start { before.has(number) }
     for number in start..range.last + 1 {
       invariant every other: Int {
