@@ -56,6 +56,8 @@ None.
   repairs that the book has cleared, and exits with 3 if it stops early, even if the run once settled.
 - The book is saved before anything is printed. If it can't be, only the reason is printed. If the
   output is lost afterwards, the command exits with 101 (or 141), and the change stands.
+- If the disk fails as a save is being confirmed, the command exits with 101, though the whole
+  change may be there. It's safe to run it again.
 - A book that can't be read, or in which any byte has changed, is refused with 2. `--run` doesn't
   create a missing folder, so a book there can't be saved.
 - With `--book`, an option that's given twice is refused, so `--clear 1 --clear 2` can't drop one.

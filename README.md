@@ -51,6 +51,39 @@ with `#` is a comment. The run starts at tick 1, and time passes only in `wait`,
 | `clear france` | An operator clears the root's report on this one system. |
 | `report` | Prints where things stand, as the end of a scenario does. |
 
+## The repair book
+A book keeps the repairs from month to month. `--book FILE` takes exactly one of these:
+
+| Option | What it does | Exit code |
+|-|-|-|
+| `--run NAME` | Plays a scenario as above, and enters each reported posting as a numbered repair. It creates a missing book. | As without a book |
+| `--list` | Shows the open repairs by employee, with a net for each currency: amounts to make, less amounts to reverse. | 3 if a run hasn't settled, else 1 if a repair is open, else 0 |
+| `--clear 1,4-6 --note TEXT` | Clears those repairs, or none if any of them isn't open. The note is one line. For one like `-paid`, write `--note=-paid`. | 0 |
+| `--history` | Shows the cleared repairs, with their notes. | 0 |
+
+    tmp/main --book repairs.book --run 2027-01 examples/january.txt
+    tmp/main --book repairs.book --run 2027-02 examples/february.txt
+    tmp/main --book repairs.book --clear 1,4-7 --note 'Journal 88, March payslip'
+    tmp/main --book repairs.book --list
+
+The last of those prints:
+
+    Luc Martin
+      2  2027-01  france  reverse   45.5  EUR  forced at france
+      3  2027-01  france  reverse   45.5  EUR  forced at france
+      8  2027-02  swiss   make     0.125  EUR  forced at swiss
+      Net: -90.875 EUR
+
+    Run 2027-02 hasn't settled, so more may come.
+    Book: 3 open, 5 cleared.
+
+To finish such a run, add steps to its scenario and play it again under the same name. That adds only
+the systems that are new to it. It's refused if an entered system's repairs would differ, or if the
+run had settled and would gain some. A `clear` in the scenario clears that system's open repairs.
+
+A refusal exits with 2, and changes nothing. A book that can't be saved gives 101. Commands on one
+book may run at the same time. The file is binary, with a checksum, so it can't be edited by hand.
+
 ## The protocol
 src/node.stet has the rules that each system follows.
 - Prepare travels down, and votes travel up. A branch with no postings votes `unchanged`, and once
@@ -99,16 +132,31 @@ systems crash, time out or are forced.
 - Each posting of a listed system has one row, under the override that its system followed. The
   heading says "Reverse" if that system committed, and "Make" if it aborted.
 - The last line counts those postings, the open reports and the cleared ones, and warns if the run
-  hasn't settled. The output always ends with this summary, as it stands after the last step.
+  hasn't settled. The output always ends with this summary, as it stands after the last step,
+  apart from what `--run` adds below it.
 - After a scenario is played, the exit code is 101 if writing the output failed, or else 3 if the run
   hasn't settled. Otherwise it's 1 if some system ended the wrong way and wasn't cleared, and 0 if
   none did.
+- If the book refuses a run or can't be saved, no list is printed, and the exit code is 2 or 101.
+
+**The book** (src/book.stet, src/book_file.stet, src/repairs.stet and src/main.stet)
+- In the book that a command saves, each repair of the book that it read has the same number, each
+  cleared one is still cleared with the same note, and each settled run is still settled.
+- Once a run is entered, however often, its repairs are exactly the postings of the reports that
+  reached the root, each once and with its system's override. No other run's repairs change.
+- The book refuses a replay just when an entered system's repairs would differ, or a settled run
+  would gain some.
+- Entering a run clears just the open repairs whose reports its scenario cleared. Clearing by number
+  clears just those repairs if they're all open, and otherwise changes nothing.
+- The bytes that are made of a book read back as that book.
 
 **Where the proofs stop**
 - They take it that a system saves what one event changes all at once, that disks lose nothing, and
   that messages aren't forged or corrupted.
 - They start from the scenario as it was parsed, and follow the list's rows as far as the function
   that lines them up in columns.
+- The book's start from the name, the numbers and the note as they were parsed, and end at the bytes
+  that are handed to the disk.
 - That a run settles is proved for `recover`, after which nothing fails and a message takes one tick.
 - Apart from `recover`, the program isn't proved free of panics. Its indexes and sums are proved
   safe or checked at run time. Running out of memory isn't covered anywhere.
@@ -119,5 +167,11 @@ systems crash, time out or are forced.
   firms are put through storms, and the printed list is compared with the scenario's own text.
 - That the simulator's faults and deadline strike when they should, that a run with no faults beats
   the deadline, and how soon a run settles once contact returns.
+- That a command changes the book wholly or not at all, under kills, power cuts and failing disks,
+  that commands run at once lose nothing, and that a damaged book is refused.
+- The order of new repairs' numbers, and what `--list`, `--history` and the ending show, including
+  the nets. Storms are stopped and replayed, and the book's rows are compared with a model's.
+- The exit codes of `--list`, `--clear` and `--history`.
+- A book of 200,000 repairs. It takes 11 MB, and a command takes about half a second and 330 MB at most.
 - Size. The largest test has 10,101 systems and 200,000 postings. Each system keeps every report from
   below it, so memory grows with depth: a chain of 4,000, all forced wrongly, takes about 800 MB.
