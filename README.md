@@ -155,8 +155,8 @@ systems crash, time out or are forced.
   that messages aren't forged or corrupted.
 - They start from the scenario as it was parsed, and follow the list's rows as far as the function
   that lines them up in columns.
-- The book's start from the name, the numbers and the note as they were parsed, and end at the bytes
-  that are handed to the disk.
+- Those of the book start from the name, the numbers and the note as they were parsed. They don't
+  show that `--run` and `--clear` go on to make their change and get it onto the disk. That's tested.
 - That a run settles is proved for `recover`, after which nothing fails and a message takes one tick.
 - Apart from `recover`, the program isn't proved free of panics. Its indexes and sums are proved
   safe or checked at run time. Running out of memory isn't covered anywhere.
