@@ -1,7 +1,12 @@
 # Notes
 
 ## Open questions about the spec
-None.
+- Should a rename treat a no-break space as a space? Its names are read "as in a scenario", which
+  keeps one as part of an employee's name and reads a tab as a space, though the book's rule below
+  has any Unicode space end a word, and keeps tabs. A rename follows the scenario, or else a name
+  that came in with a no-break space could never be corrected.
+- Should a scenario refuse an employee's name that's only Unicode spaces, or ends in a line break such
+  as U+2028? It takes them today, and a rename has to refuse them, so they can't be corrected.
 
 ## Rules that must always hold
 1. Unless an operator forces a decision, no system commits the run while another aborts it.
@@ -22,6 +27,9 @@ None.
    no other posting.
 10. A command changes the book wholly or not at all, even if it's killed, and a refusal changes
     nothing. Commands run at once lose none of each other's changes.
+11. Straight after a rename, each repair that was under the old name is under the new one, and no
+    other repair has moved.
+12. A rename changes no money: for each currency, the employees' nets add up to what they did before.
 
 ## Other rules
 - A stuck subsystem follows an override when it hears of it. One that was forced separately, or
@@ -64,3 +72,6 @@ None.
 - `--clear` takes only digits, commas and dashes. Its refusal names one number or range at fault.
 - Any Unicode space ends a word or counts as blank, and any kind of line break ends a note's line.
   Other control characters in a note or a name, even tabs, are kept, but shown as U+FFFD.
+- A replay compares employees' names as they were reported, whatever has been renamed. So the same
+  scenario is still accepted, and undoes no rename, while one that respells an entered name is refused.
+- A repair that a replay adds after a rename comes under the scenario's spelling, as a new run's does.
