@@ -303,6 +303,17 @@ test "a book is kept over two months" with scenarios {
   })
 }
 
+// The book above just after its --clear, as it was saved before names could be corrected.
+const first_layout: [u8] = embed "../test/book/first-layout.book"
+
+test "a book that a clerk already keeps goes on working" with scenarios {
+  with_tool(() => {
+    write_file("book", first_layout)
+    expect on_book("--run 2027-02", february_settled) == printing("february-settled", 1)
+    expect on_book("--history") == printing("history", 0)
+  })
+}
+
 test "--run prints and exits as it would without a book, before the ending" with scenarios {
   with_tool(() => {
     options = each("", "--seed 3 --trace", "-")
