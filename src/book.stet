@@ -21,9 +21,13 @@ pub type Book {
   pub readonly repairs: List<Repair>,
   // The note of each cleared repair, by its number.
   pub readonly notes: Map<Int, Text>,
+  // The employee of each renamed repair, by its number. Its posting keeps the name that was
+  // reported, since that's what a replay is compared with.
+  corrected_names: Map<Int, Text> = Map(),
 }
-  // Otherwise a new repair could start out cleared.
+  // Otherwise a new repair could start out cleared or renamed.
   claim every number, _ in @notes { 1 <= number <= @repairs.size }
+  claim every number, _ in @corrected_names { 1 <= number <= @repairs.size }
   claim every method { is_later(old self, self) }
 
 // Each repair has kept its number, each cleared one its note, and each settled run is still
@@ -56,6 +60,11 @@ pub Book is Bytes { is_saved = true }
 pub fn Book.new() -> Book { Book { runs: Map(), repairs: [], notes: Map() } }
 
 pub fn Book.repair(self, number: Int) -> read Repair { @repairs[number - 1] }
+
+// The name that a repair is under now.
+pub fn Book.employee(self, number: Int) -> Str {
+  @corrected_names.get(number) else @repair(number).posting.employee
+}
 
 pub fn Book.open_numbers(self) -> List<Int> {
   claim every number: Int { result.has(number) == is_open(self, number) }
@@ -235,6 +244,15 @@ fn Book.why_unknown(self, range: Range) -> Text {
   unknown = if 1 <= range.first <= @repairs.size { @repairs.size + 1 } else { range.first }
   if range.first == range.last { return "there's no repair {unknown}" }
   "there's no repair {unknown}, which is in the range {range.first}-{range.last}"
+}
+
+// Moves every repair that's under one name to another, and returns how many there were.
+pub fn Book.rename(edit self, old_name: Str, new_name: Str) -> Int {
+  if old_name == new_name { refuse("the old and new names are both '{old_name}'") }
+  numbers = @numbers().filter(number => @employee(number) == old_name)
+  if numbers.is_empty() { refuse("no repair is under '{old_name}'") }
+  for number in numbers { @corrected_names[number] = new_name }
+  numbers.size
 }
 
 pub fn refuse(take reason: Text) -> never { fail Refusal { reason } }

@@ -37,7 +37,7 @@ pub fn with_ending(take lines: List<Text>, book: Book) -> List<Text> {
 // A paragraph for each employee who has some of these repairs.
 fn by_employee(book: Book, numbers: [Int], lines_for: fn([Int]) -> List<Text>) -> List<Text> {
   var lines = List<Text>()
-  for employee, own in numbers.group_by(number => book.repair(number).posting.employee) {
+  for employee, own in numbers.group_by(number => book.employee(number)) {
     if not lines.is_empty() { lines.push("") }
     lines.push(employee)
     lines.append(lines_for(own))
