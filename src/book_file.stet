@@ -19,21 +19,25 @@ fn contents_of(path: Path) -> List<u8>? {
 }
 
 // Saves all of the change or none of it, while other commands wait. Returns the book as it was
-// saved.
-pub fn update(path: Path, may_create: Bool, change: pure fn(edit Book) fails book.Refusal) -> Book {
-  var changed: Book? = none
+// saved, and what the change returned.
+pub fn update<T>(
+  path: Path,
+  may_create: Bool,
+  change: pure fn(edit Book) -> T fails book.Refusal,
+) -> (Book, T) {
+  var changed: (Book, T)? = none
   io.update(path, saved => {
     var latest = book_in(saved, path, may_create)
-    change(edit latest)
+    answer = change(edit latest)
     contents = encode(latest)
-    changed = latest
+    changed = (latest, answer)
     contents
   }) catch io.Error(cause) {
     // If it failed before the change was tried, as in a missing folder, a refusal still comes
     // first.
     if changed is none {
       var unsaved = read(path, may_create)
-      change(edit unsaved)
+      _ = change(edit unsaved)
     }
 
     fail NotSaved { cause }

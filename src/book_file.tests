@@ -8,7 +8,7 @@ fn enter(path: Path, name: Str, may_create: Bool = true) -> Book {
   posting = Posting { employee: "Amélie Roux", amount: "-45.50", currency: "EUR" }
   repair = Repair { run: name, system: "lyon", forced: :abort, forced_at: "france", posting }
   run = Run { name, is_settled: false, repairs: [repair], cleared_systems: Set.of([repair.system]) }
-  update(path, may_create, (edit latest) => latest.enter(run))
+  update(path, may_create, (edit latest) => latest.enter(run)).0
 }
 
 test "a book reads back as it was saved" {

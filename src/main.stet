@@ -2,6 +2,7 @@
 // forced-commit --book FILE --list
 // forced-commit --book FILE --clear NUMBERS --note TEXT
 // forced-commit --book FILE --history
+// forced-commit --book FILE --rename OLD --to NEW
 //
 // Plays a scenario, and prints what happened and which postings need repair. A book keeps those
 // repairs from one command to the next.
@@ -31,13 +32,25 @@ data Options {
   clear: Text?,           // clear these repairs, such as 1,4-6
   note: Text?,            // why they're cleared
   history: Bool,          // show the book's cleared repairs
+  rename: Text?,          // correct this employee's name in the book
+  to: Text?,              // the right name
 }
 
 Options is cli.Cli {
-  file as "FILE", run as "--run NAME", clear as "--clear NUMBERS", note as "--note TEXT"
+  file as "FILE",
+  run as "--run NAME",
+  clear as "--clear NUMBERS",
+  note as "--note TEXT",
+  rename as "--rename OLD",
+  to as "--to NEW"
 }
 
-type BookCommand = run(name: Text) | list | clear(List<Range>, note: Text) | history
+type BookCommand =
+  | run(name: Text)
+  | list
+  | clear(List<Range>, note: Text)
+  | history
+  | rename(old_name: Text, new_name: Text)
 
 table Exit    | code: u8 {
   clean       | 0
@@ -120,16 +133,32 @@ fn book_commands(options: Options) -> List<BookCommand> {
   if options.history { commands.push(:history) }
   if options.clear is some(numbers) {
     note = options.note else refuse("--clear needs --note")
-    if unicode.trim(note).is_empty() or note.chars.any(scenario.is_line_break) {
-      refuse("the note has to be one line, and not blank")
-    }
-
+    refuse_unless_one_line(note, "the note")
     commands.push(:clear(ranges.parse(numbers), note))
   } else if options.note is not none {
     refuse("--note needs --clear")
   }
 
+  if options.rename is some(old_name) {
+    new_name = options.to else refuse("--rename needs --to")
+    commands.push(:rename(parse_employee(old_name), parse_employee(new_name)))
+  } else if options.to is not none {
+    refuse("--to needs --rename")
+  }
+
   commands
+}
+
+// Spaces are read as in a scenario, so that a name matches however a posting would have it.
+fn parse_employee(written: Str) -> Text {
+  refuse_unless_one_line(written, "a name")
+  written.words().list().join(" ")
+}
+
+fn refuse_unless_one_line(text: Str, what: Str) {
+  if unicode.trim(text).is_empty() or text.chars.any(scenario.is_line_break) {
+    refuse("{what} has to be one line, and not blank")
+  }
 }
 
 fn play_scenario(options: Options) -> simulation.Simulation {
@@ -142,13 +171,18 @@ fn play_scenario(options: Options) -> simulation.Simulation {
 fn carry_out(options: Options) -> u8 {
   commands = book_commands(options)
   path = options.book?.path() else {
-    if not commands.is_empty() { refuse("--run, --list, --clear and --history need --book") }
+    if not commands.is_empty() {
+      refuse("--run, --list, --clear, --history and --rename need --book")
+    }
+
     played = play_scenario(options)
     return finish(played.transcript, exit_for(played.cluster))
   }
 
-  [command] =
-    commands else refuse("--book needs exactly one of --run, --list, --clear and --history")
+  [command] = commands else {
+    refuse("--book needs exactly one of --run, --list, --clear, --history and --rename")
+  }
+
   is_for_scenario = options.file is not none or options.seed is not none or options.trace
   if is_for_scenario and command is not :run(_) {
     refuse("only --run takes a scenario, --seed or --trace")
@@ -158,7 +192,7 @@ fn carry_out(options: Options) -> u8 {
     :run(name) => {
       played = play_scenario(options)
       run = repairs.for_book(played.cluster, name)
-      saved = book_file.update(path, may_create: true, (edit latest) => latest.enter(run))
+      (saved, _) = book_file.update(path, may_create: true, (edit latest) => latest.enter(run))
       finish(book_view.with_ending(played.transcript, saved), exit_for(played.cluster))
     }
     :list => {
@@ -166,12 +200,20 @@ fn carry_out(options: Options) -> u8 {
       finish(book_view.with_ending(book_view.list(kept), kept), exit_for_list(kept))
     }
     :clear(chosen, note) => {
-      saved = book_file.update(path, may_create: false, (edit latest) => latest.clear(chosen, note))
+      (saved, _) =
+        book_file.update(path, may_create: false, (edit latest) => latest.clear(chosen, note))
       finish(book_view.with_ending([], saved), :clean)
     }
     :history => {
       kept = book_file.read(path)
       finish(book_view.with_ending(book_view.history(kept), kept), :clean)
+    }
+    :rename(old_name, new_name) => {
+      (saved, renamed) = book_file.update(path, may_create: false, (edit latest) => {
+        latest.rename(old_name, new_name)
+      })
+
+      finish(book_view.with_ending(["Repairs renamed: {renamed}."], saved), :clean)
     }
   }
 }

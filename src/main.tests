@@ -311,6 +311,9 @@ test "a book that a clerk already keeps goes on working" with scenarios {
     write_file("book", first_layout)
     expect on_book("--run 2027-02", february_settled) == printing("february-settled", 1)
     expect on_book("--history") == printing("history", 0)
+    expect on_book("--rename 'Luc Martin' --to Luc")
+      == CommandResult { stdout: "Repairs renamed: 4.\n\nBook: 4 open, 6 cleared.\n" }
+    expect on_book("--run 2027-02", february_settled) == printing("february-settled", 1)
   })
 }
 
@@ -366,6 +369,17 @@ test "a wrong mix of options is refused, whether or not there's a book" with sce
     ("--history", "--book"),
     ("--book book --history --list", "exactly one"),
     ("--book book --history --seed 1", "only --run"),
+    ("--rename 'Luc Martin' --to Luc", "--book"),
+    ("--to Luc", "--to needs --rename"),
+    ("--book book --list --to Luc", "--to needs --rename"),
+    ("--book book --rename 'Luc Martin'", "--rename needs --to"),
+    ("--book book --rename Luc --rename 'Luc Martin' --to Luc", "twice"),
+    ("--book book --rename 'Luc Martin' --to Luc --to Luc", "twice"),
+    ("--book book --rename 'Luc Martin' --to Luc --run feb", "exactly one"),
+    ("--book book --rename 'Luc Martin' --to Luc --clear 1 --note paid", "exactly one"),
+    ("--book book --rename 'Luc Martin' --to Luc --note typo", "--clear"),
+    ("--book book --rename 'Luc Martin' --to Luc --trace", "only --run"),
+    ("--book book --rename 'Luc Martin' --to Luc Marten", "only --run"),
   ]
 
   has_book = each(false, true)
@@ -384,7 +398,7 @@ test "a book that can't be saved exits with 101" with scenarios {
 }
 
 test "a missing book is refused, and so is a file that isn't a whole one" with scenarios {
-  commands: List<Text> = ["--list", "--history", "--clear 1 --note paid"]
+  commands: List<Text> = ["--list", "--history", "--clear 1 --note paid", "--rename a --to b"]
   with_tool(() => {
     for command in commands { expect_refusal("--book book {command}", "there's no book") }
     _ = on_book("--run jan", january)
@@ -472,6 +486,61 @@ test "a repair keeps its first note, though a replay clears its report" with sce
     _ = on_book("--run jan", concat([january, "clear france"]))
     _ = on_book("--run jan", january)
     expect on_book("--history") == CommandResult { stdout: expected }
+  })
+}
+
+const misspelled_january: [u8] = embed "../test/book/misspelled-january.txt"
+const misspelled_february: [u8] = embed "../test/book/misspelled-february.txt"
+
+test "three spellings of a name become one employee" with scenarios {
+  ending = "Book: 6 open, 1 cleared.\n"
+  with_tool(() => {
+    expect on_book("--run 2027-01", misspelled_january) == printing("misspelled-january", 1)
+    expect on_book("--run 2027-02", misspelled_february) == printing("misspelled-february", 1)
+    expect on_book("--clear 4 --note 'Journal 90'") == CommandResult { stdout: ending }
+    expect on_book("--rename 'Amelie Roux' --to 'ROUX Amélie'")
+      == CommandResult { stdout: "Repairs renamed: 3.\n\n{ending}" }
+    expect_refusal("--book book --rename 'Amelie Roux' --to 'Amélie Roux'", "Amelie Roux")
+    expect on_book("--rename 'ROUX Amélie' --to ' Amélie  Roux '")
+      == CommandResult { stdout: "Repairs renamed: 4.\n\n{ending}" }
+    expect on_book("--list") == printing("renamed-list", 1)
+    expect on_book("--history") == printing("renamed-history", 0)
+  })
+}
+
+test "a rename refuses a name that's blank, has a line break or is the same as the other"
+    with scenarios {
+  bad_names: List<Text> = [
+    "",
+    " \t\u{a0}",
+    "Luc\nMartin",
+    "Luc Martin\r",
+    "\u{c}Luc Martin",
+    "Luc\u{2028}Martin",
+  ]
+  with_tool(() => {
+    _ = on_book("--run jan", january)
+    for name in bad_names {
+      expect_refusal("--book book --rename '{name}' --to Luc", "one line, and not blank")
+      expect_refusal("--book book --rename 'Luc Martin' --to '{name}'", "one line, and not blank")
+    }
+
+    expect_refusal("--book book --rename ' Luc Martin' --to 'Luc  Martin'", "both 'Luc Martin'")
+  })
+}
+
+test "a rename reads both of its names as a scenario does" with scenarios {
+  name =
+    each(" Ana \t Diaz ", "Ana\tDiaz", "Ana\u{a0}Diaz", "Fay\u{a0}", "山田\u{3000}花子", "-Ana")
+  ending = "Run feb hasn't settled, so more may come.\nBook: 4 open, 0 cleared.\n"
+  with_tool(() => {
+    steps = "wait for hq\nforce france abort\nrecover"
+    _ = on_book("--run jan", "{firm}\npost lyon 1 EUR {name}\n{steps}")
+    _ = on_book("--run feb", firm)
+    expect on_book("--rename Fay '--to={name}'")
+      == CommandResult { stdout: "Repairs renamed: 1.\n\n{ending}" }
+    expect on_book("'--rename={name}' --to Fay")
+      == CommandResult { stdout: "Repairs renamed: 2.\n\n{ending}" }
   })
 }
 
