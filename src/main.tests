@@ -1,4 +1,5 @@
 // These tests run the real main on a simulated machine.
+import big { Integer }
 import random
 import server/scenarios {
   CommandResult, check_all_or_nothing, check_concurrent, read_file_bytes, run_command, write_file,
@@ -569,6 +570,22 @@ test "two commands at once act as if one ran after the other" with scenarios {
   })
 }
 
+test "a rename and another command at once act as if one ran after the other" with scenarios {
+  rename = "--book book --rename 'Luc Martin' --to 'Amélie Roux'"
+  other = each(
+    "--run feb",
+    "--clear 2-3 --note paid",
+    "--list",
+    "--rename 'Luc Martin' --to Luc",
+    "--rename 'Amélie Roux' --to 'Luc Martin'",
+  )
+
+  with_tool(() => {
+    _ = on_book("--run jan", january)
+    check_concurrent(rename, "--book book {other}", book_reads, second_input: february)
+  })
+}
+
 test "two runs that create the book at once are both kept" with scenarios {
   (first, second) = ("--book book --run jan", "--book book --run feb")
   with_tool(() => {
@@ -577,8 +594,13 @@ test "two runs that create the book at once are both kept" with scenarios {
 }
 
 test "a kill, a power cut or a failing disk leaves the old book or the new one" with scenarios {
-  (has_book, command) =
-    each((false, "--run feb"), (true, "--run feb"), (true, "--clear 1,3 --note paid"))
+  (has_book, command) = each(
+    (false, "--run feb"),
+    (true, "--run feb"),
+    (true, "--clear 1,3 --note paid"),
+    (true, "--rename 'Luc Martin' --to 'Amélie Roux'"),
+  )
+
   with_tool(() => {
     if has_book { _ = on_book("--run feb", february) }
     check_all_or_nothing("--book book {command}", february_settled, book_reads)
@@ -591,6 +613,7 @@ data ModelRepair { run: Text, system: Text, employee: Text, details: Text }
 type ModelBook {
   repairs: List<ModelRepair> = [],
   notes: List<Text> = [],
+  names: List<Text> = [],  // what each repair is under now
   settled: Set<Text> = Set(),
 }
 
@@ -627,8 +650,22 @@ fn ModelBook.enter(edit self, run: Str, reported: [ModelRepair], is_settled: Boo
   if @settled.has(run) and reported.size > had.size { return false }
   @repairs.append(reported.filter(repair => not had.has(repair)))
   @notes.grow_to(@repairs.size, "")
+  @names.append(@repairs[@names.size..].map(repair => repair.employee))
   if is_settled { @settled.add(run) }
   true
+}
+
+// Returns how many repairs move, which is 0 if the ticket has it refused.
+fn ModelBook.rename(edit self, old_name: Str, new_name: Str) -> Int {
+  var moved = 0
+  for edit name in @names {
+    if name == old_name and name != new_name {
+      name = new_name
+      moved += 1
+    }
+  }
+
+  moved
 }
 
 // The rows that a command prints, each after its employee and without its padding.
@@ -645,12 +682,41 @@ fn printed_rows(command: Str) -> List<Text> {
 fn ModelBook.expect_printed(self) {
   var open = List<Text>(), cleared = List<Text>()
   for index, repair in @repairs {
-    row = "{repair.employee}: {index + 1} {repair.run} {repair.system} {repair.details}"
+    row = "{@names[index]}: {index + 1} {repair.run} {repair.system} {repair.details}"
     if @notes[index] == "" { open.push(row) } else { cleared.push("{row} {@notes[index]}") }
   }
 
   expect printed_rows("--list") == open.sorted()
   expect printed_rows("--history") == cleared.sorted()
+}
+
+// The sum of the nets in --list. In a random script, all of a currency's amounts have the same
+// number of decimals.
+fn printed_total(currency: Str) -> Integer {
+  var total = Integer.from_int(0)
+  for line in on_book("--list").stdout.lines() {
+    if line.words().list() is ["Net:", net, code] and code == currency {
+      units = Integer.parse_decimal(net.replace(".", ""), system.no_limit) else panic("not a net")
+      total = total.add(units)
+    }
+  }
+
+  total
+}
+
+fn rename_at_random(edit model: ModelBook, edit rng: random.Rng) {
+  names: List<Text> = ["Ana", "Zoé van der Berg", "山田 花子", "Zoé"]
+  (old_name, new_name) = (names[rng.below(4)], names[rng.below(4)])
+  before = (printed_total("CHF"), printed_total("EUR"))
+  moved = model.rename(old_name, new_name)
+  run = on_book("--rename '{old_name}' --to '{new_name}'")
+  expect run.exit_code == if moved > 0 { 0 } else { 2 }
+  if moved > 0 {
+    expect run.stdout.starts_with("Repairs renamed: {moved}.\n\n")
+  }
+
+  expect (printed_total("CHF"), printed_total("EUR")) == before
+  model.expect_printed()
 }
 
 // Each month's storm is played again and again, and stopped at different points.
@@ -674,6 +740,8 @@ test "the book agrees with a model that's kept from the printed lists" (seed: u3
             model.notes[index] = "cleared in the scenario"
           }
         }
+
+        if rng.below(3) == 0 { rename_at_random(edit model, edit rng) }
       }
 
       index = rng.below(model.notes.size + 1)

@@ -18,3 +18,21 @@ wait
 "$PROGRAM" --book book --history > out
 [ "$(tail -n 1 out)" = 'Book: 20 open, 20 cleared.' ]
 [ "$(awk '$NF == "note" $1' out | wc -l)" -eq 20 ]
+
+# Each repair is renamed once, by whichever rename comes first after it was entered.
+for n in $(seq 20); do
+  "$PROGRAM" --book book --run "c$n" scenario > /dev/null &
+  "$PROGRAM" --book desk/link --rename Lea --to "Lea$n" > "renamed$n" 2> "refused$n" &
+done
+wait
+
+{ "$PROGRAM" --book book --list || [ $? = 1 ]; "$PROGRAM" --book book --history; } > out
+[ "$(tail -n 1 out)" = 'Book: 40 open, 20 cleared.' ]
+for n in $(seq 20); do
+  rows=$(awk -v name="Lea$n" '/^[^ ]/ { under = $0 } /forced at/ && under == name' out | wc -l)
+  if [ "$rows" -eq 0 ]; then
+    grep -q "no repair is under 'Lea'" "refused$n"
+  else
+    grep -qx "Repairs renamed: $((rows))\." "renamed$n"
+  fi
+done

@@ -29,9 +29,12 @@ for employees in 1 200000; do
   [ "$(grep -c 'forced at' out) $(grep -c Net: out)" = "200000 $employees" ]
   [ $employees != 1 ] || grep -qx '  Net: 200002000.00 EUR' out
   expect_ending 0 'Book: 50000 open, 150000 cleared.' --clear "$overlapping" --note paid
+  expect_ending 0 'Book: 50000 open, 150000 cleared.' --rename employee0 --to 'Amélie Roux'
+  grep -qx "Repairs renamed: $((200000 / employees))\." out
 
   awk 'BEGIN { for (s = 0; s < 10000; s++) print "clear s" s; print "clear france" }' >> scenario
   expect_ending 0 'Book: 0 open, 200000 cleared.' --run jan scenario
   expect_ending 0 'Book: 0 open, 200000 cleared.' --history
   [ "$(grep -c 'paid$' out) $(grep -c 'scenario$' out)" = '150000 50000' ]
+  [ "$(head -n 1 out)" = 'Amélie Roux' ]
 done
