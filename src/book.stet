@@ -109,6 +109,15 @@ pub fn Book.enter(edit self, run: Run) {
     }
   }
 
+  // An earlier rename isn't undone, and doesn't apply to the new repairs.
+  claim every index, repair in @repairs {
+    if index < (old @repairs).size {
+      @employee(index + 1) == (old self).employee(index + 1)
+    } else {
+      @employee(index + 1) == repair.posting.employee
+    }
+  }
+
   added = @new_repairs(run)
   had_settled = @runs.get(run.name) == true
   if had_settled and added.first() is some(repair) {
@@ -206,7 +215,7 @@ fn by_system(repairs: [Repair], run: Text) -> Map<Text, List<Repair>> {
 pub fn Book.clear(edit self, chosen: [Range], note: Str) {
   claim succeeds == every number: Int { not covers(chosen, number) or is_open(old self, number) }
   claim if fails { identical(self, old self) }
-  claim identical(@repairs, old @repairs) and identical(@runs, old @runs)
+  claim identical(self, Book { ..old self, notes: @notes })
   claim if succeeds {
     every number: Int {
       if covers(chosen, number) {
@@ -248,10 +257,43 @@ fn Book.why_unknown(self, range: Range) -> Text {
 
 // Moves every repair that's under one name to another, and returns how many there were.
 pub fn Book.rename(edit self, old_name: Str, new_name: Str) -> Int {
+  spec was = old self
+  spec under_old =
+    range_list(1, was.repairs.size + 1).count(number => was.employee(number) == old_name)
+  claim succeeds == (old_name != new_name and under_old > 0)
+  claim if fails { identical(self, old self) }
+  claim if succeeds { result == under_old }
+  claim if succeeds {
+    every number in 1..=@repairs.size {
+      name = was.employee(number)
+      @employee(number) == if name == old_name { new_name } else { name }
+    }
+  }
+
+  // No money changes, nothing is opened or cleared, and a replay is judged as it was before.
+  claim identical(self, Book { ..old self, corrected_names: @corrected_names })
+
   if old_name == new_name { refuse("the old and new names are both '{old_name}'") }
   numbers = @numbers().filter(number => @employee(number) == old_name)
+  prove every number in 1..=@repairs.size {
+    numbers.has(number) == (was.employee(number) == old_name)
+  } by {
+    prove @numbers()[number - 1] == number
+  }
+
   if numbers.is_empty() { refuse("no repair is under '{old_name}'") }
-  for number in numbers { @corrected_names[number] = new_name }
+  for done, number in numbers {
+    invariant every other: Int {
+      if numbers[..done].has(other) {
+        @corrected_names.get(other) == new_name
+      } else {
+        @corrected_names.get(other) == was.corrected_names.get(other)
+      }
+    }
+
+    @corrected_names[number] = new_name
+  }
+
   numbers.size
 }
 
