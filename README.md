@@ -60,6 +60,7 @@ A book keeps the repairs from month to month. `--book FILE` takes exactly one of
 | `--list` | Shows the open repairs by employee, with a net for each currency: amounts to make, less amounts to reverse. | 3 if a run hasn't settled, else 1 if a repair is open, else 0 |
 | `--clear 1,4-6 --note TEXT` | Clears those repairs, or none if any of them isn't open. The note is one line. For one like `-paid`, write `--note=-paid`. | 0 |
 | `--history` | Shows the cleared repairs, with their notes. | 0 |
+| `--rename OLD --to NEW` | Corrects an employee's name: each repair that's now under OLD, open or cleared, goes under NEW. | 0 |
 
     tmp/main --book repairs.book --run 2027-01 examples/january.txt
     tmp/main --book repairs.book --run 2027-02 examples/february.txt
@@ -81,8 +82,19 @@ To finish such a run, add steps to its scenario and play it again under the same
 the systems that are new to it. It's refused if an entered system's repairs would differ, or if the
 run had settled and would gain some. A `clear` in the scenario clears that system's open repairs.
 
+If systems spell one employee's name in two ways, rename one spelling to the other:
+
+    tmp/main --book repairs.book --rename 'Amelie Roux' --to 'Amélie Roux'
+
+That prints a line such as `Repairs renamed: 3.`, and the two are then one employee, with one net for
+each currency. Spaces are read as in a scenario, and otherwise whole names have to match exactly.
+It's refused if either name is blank or has a line break, if they're the same, or if no repair is
+under OLD. Repairs that are entered later keep their own spelling. To play a run again, leave the
+names in its scenario as they were.
+
 A refusal exits with 2, and changes nothing. A book that can't be saved gives 101. Commands on one
 book may run at the same time. The file is binary, with a checksum, so it can't be edited by hand.
+Books from before `--rename` still work, but once this build has saved one, older builds refuse it.
 
 ## The protocol
 src/node.stet has the rules that each system follows.
@@ -148,6 +160,12 @@ systems crash, time out or are forced.
   would gain some.
 - Entering a run clears just the open repairs whose reports its scenario cleared. Clearing by number
   clears just those repairs if they're all open, and otherwise changes nothing.
+- A rename moves each repair that's under the old name to the new one, moves no other, and counts
+  them. The book refuses it, and stays as it was, just when the names are the same or none would move.
+- A rename changes no repair's amount, currency or remedy, opens or clears none, and leaves alone what
+  a replay is compared with. That the printed nets add up as before is only tested.
+- Entering a run or clearing moves no repair to another name, and a new repair is under the name that
+  was reported.
 - The bytes that are made of a book read back as that book.
 
 **Where the proofs stop**
@@ -155,8 +173,9 @@ systems crash, time out or are forced.
   that messages aren't forged or corrupted.
 - They start from the scenario as it was parsed, and follow the list's rows as far as the function
   that lines them up in columns.
-- Those of the book start from the name, the numbers and the note as they were parsed. They don't
-  show that `--run` and `--clear` go on to make their change and get it onto the disk. That's tested.
+- Those of the book start from the names, the numbers and the note as they were parsed. They don't
+  show that `--run`, `--clear` and `--rename` go on to make their change and get it onto the disk.
+  That's tested.
 - That a run settles is proved for `recover`, after which nothing fails and a message takes one tick.
 - Apart from `recover`, the program isn't proved free of panics. Its indexes and sums are proved
   safe or checked at run time. Running out of memory isn't covered anywhere.
@@ -169,9 +188,12 @@ systems crash, time out or are forced.
   the deadline, and how soon a run settles once contact returns.
 - That a command changes the book wholly or not at all, under kills, power cuts and failing disks,
   that commands run at once lose nothing, and that a damaged book is refused.
-- The order of new repairs' numbers, and what `--list`, `--history` and the ending show, including
-  the nets. Storms are stopped and replayed, and the book's rows are compared with a model's.
-- The exit codes of `--list`, `--clear` and `--history`.
-- A book of 200,000 repairs. It takes 11 MB, and a command takes about half a second and 330 MB at most.
+- The order of new repairs' numbers, and what `--list`, `--history`, `--rename` and the ending show,
+  including the names and the nets. Storms are stopped and replayed with renames in between, and the
+  book's rows are compared with a model's.
+- The exit codes of `--list`, `--clear`, `--history` and `--rename`.
+- That a book from before `--rename` still works.
+- A book of 200,000 repairs. It takes 11 MB, or 15 MB if all are renamed, and a command takes under a
+  second and about 400 MB at most.
 - Size. The largest test has 10,101 systems and 200,000 postings. Each system keeps every report from
   below it, so memory grows with depth: a chain of 4,000, all forced wrongly, takes about 800 MB.
