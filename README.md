@@ -110,7 +110,8 @@ src/node.stet has the rules that each system follows.
 
 ## What's proved
 These hold for any tree, whatever order messages are delivered, lost or repeated in, and whenever
-systems crash, time out or are forced.
+systems crash, time out or are forced. A run has *settled* once no system is waiting for a vote or the
+outcome, or still has the outcome or a report to pass on.
 
 **The protocol** (src/guarantees.stet and src/cluster.stet)
 - Two systems that followed no override never end differently.
@@ -133,10 +134,10 @@ systems crash, time out or are forced.
   No other step can run for ever either.
 - `force` takes effect at any stuck system that's up, and `clear` does if the root is up. Only
   `clear` clears a report, and only a storm forces or crashes a system that the step doesn't name.
-- `reject` and `crash` abort any system that's up and hasn't voted. No other step makes a system give
-  up, apart from the one that reaches the deadline, which is never before tick 60.
-- A scenario that parses is played, each step once and in order. No event or message reaches a system
-  outside a step.
+- `reject` and `crash` abort any system that's up and hasn't voted. A system rejects the run only if
+  the scenario says so. It times out only in the step that reaches the deadline, at tick 60 or later.
+- A scenario that parses is played, each step once and in order. Nothing happens to a system outside
+  those steps.
 
 **The list** (src/repairs.stet, src/summary.stet and src/main.stet)
 - Only systems that ended the wrong way are listed. Once the run has settled, all of them are, apart
@@ -152,31 +153,33 @@ systems crash, time out or are forced.
 - If the book refuses a run or can't be saved, no list is printed, and the exit code is 2 or 101.
 
 **The book** (src/book.stet, src/book_file.stet, src/repairs.stet and src/main.stet)
-- In the book that a command saves, each repair of the book that it read has the same number, each
-  cleared one is still cleared with the same note, and each settled run is still settled.
+- No command drops or renumbers a repair of the book that it read. A cleared repair stays cleared, with
+  the same note, and a settled run stays settled.
 - Once a run is entered, however often, its repairs are exactly the postings of the reports that
   reached the root, each once and with its system's override. No other run's repairs change.
-- The book refuses a replay just when an entered system's repairs would differ, or a settled run
+- The book refuses a replay exactly when an entered system's repairs would differ, or a settled run
   would gain some.
 - Entering a run clears just the open repairs whose reports its scenario cleared. Clearing by number
   clears just those repairs if they're all open, and otherwise changes nothing.
 - A rename moves each repair that's under the old name to the new one, moves no other, and counts
-  them. The book refuses it, and stays as it was, just when the names are the same or none would move.
-- A rename changes no repair's amount, currency or remedy, opens or clears none, and leaves alone what
-  a replay is compared with. That the printed nets add up as before is only tested.
+  those that moved. The book refuses it exactly when the names are the same or nothing would move,
+  and then stays as it was.
+- A rename changes no repair's amount, currency or remedy, opens or clears none, and doesn't affect
+  which replays are accepted. That the printed nets add up as before is only tested.
 - Entering a run or clearing moves no repair to another name, and a new repair is under the name that
   was reported.
-- The bytes that are made of a book read back as that book.
+- A book that's encoded for saving decodes to the same book.
 
 **Where the proofs stop**
 - They take it that a system saves what one event changes all at once, that disks lose nothing, and
   that messages aren't forged or corrupted.
 - They start from the scenario as it was parsed, and follow the list's rows as far as the function
   that lines them up in columns.
-- Those of the book start from the names, the numbers and the note as they were parsed. They don't
-  show that `--run`, `--clear` and `--rename` go on to make their change and get it onto the disk.
-  That's tested.
-- That a run settles is proved for `recover`, after which nothing fails and a message takes one tick.
+- Entering a run, clearing and renaming are proved as changes to a book in memory. It's only tested
+  that `--run`, `--clear` and `--rename` start from the book in the file, make their own change and
+  no other, use the names, numbers and note that were typed, and get the result onto the disk.
+- That a run settles is proved only for the simulator's recovery, in which nothing fails and a message
+  takes one tick. That a scenario's `recover` line starts that recovery is only tested.
 - Apart from `recover`, the program isn't proved free of panics. Its indexes and sums are proved
   safe or checked at run time. Running out of memory isn't covered anywhere.
 
