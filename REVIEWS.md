@@ -39,3 +39,46 @@ Each was seen, and none breaks the spec or the notes. Those that could cost mone
    U+2060 or U+FEFF. `--list` then shows the repairs under an empty heading.
 6. **Hard links to a book part at the first save.** After `ln a b`, a repair that's cleared through
    `b` is still open in `a`. Symbolic links are fine.
+
+## 2027-01-08, at 1494f9a (second review)
+**One harmless bug found.** Nothing lost data or gave a wrong repair.
+
+### The bug
+**A repeated `--list`, `--history` or `--trace` isn't refused.**
+- Input: enter examples/january.txt in a book `b`, and then give `--book b --list --list`,
+  `--book b --history --history` or `--book b --run jan2 --trace --trace examples/january.txt`.
+- Right answer: a refusal that exits with 2 and changes nothing, since NOTES.md says "With `--book`,
+  an option that's given twice is refused".
+- What it did: each ran as if the option were given once. They exited with 1, 0 and 1, and the last
+  entered its run. A repeated `--book`, `--run`, `--seed` or `--to` is refused.
+
+### What was tried
+All of it used the built program, and went where the first review didn't.
+- The simulator: 30,000 random scenarios with every kind of step, 6,090 of which led to reports. A
+  separate checker worked out each system's end and the list from `--trace` alone. It also checked
+  cut links, systems that were down, the deadline and actions that do nothing. All agreed.
+- 1,862 failures or kills, at each file call in turn of `--run`, `--clear` and `--rename`. Each left
+  the old book or the new, and none claimed a save that wasn't made. After the same command was given
+  again, the book was right and no stray file was left.
+- A book that was replaced, overwritten, cut short or deleted during a save, or whose folder was
+  swapped or lock removed. A save that stalled for 13 s while other commands ran.
+- Dangling and looping links, long and non-UTF-8 file names, files of zeros, the book's mode, limits
+  on file size and open files, and options with missing values.
+- Systems and employees named like keywords or output, Hebrew, Persian and Japanese names, other
+  encodings and line endings, and a scenario typed at a terminal.
+- 100,000 `force` and `clear` lines, and books with 200,000 employees, 200,000 systems or 17,576
+  currencies, each under a second. With 2,000,000 repairs, a command took under 5 s and 4 GB.
+
+Neither review tried a book that's shared between users, or one on a network disk.
+
+### For the owner to decide
+Each was seen, and none breaks the spec or the notes.
+
+7. **A comment after a posting becomes part of the employee's name.** Add `# pension` to the
+   `post fr-pension` line of examples/january.txt. With no warning, `--list` nets `Amélie Roux` to
+   -3100.00 EUR and `Amélie Roux # pension` to 248.00 EUR, where one person's net is -2852.00 EUR.
+   `--rename` mends it. A comment after a step, as in `recover # done`, is refused.
+8. **Some slips in a posting still read as money.** `3.100 EUR`, as a German would write 3100, is
+   netted as 3.1. `post f 3100.00 LEE Min Ho`, with its currency left out, is netted in `LEE`.
+9. **A long wait under `delay 100%` takes a lot of memory.** With 10,000 systems waiting, 10,000 ticks
+   took 7 s and 3 GB. With `--trace` and just two systems, 1,000 ticks print 9 MB, and 3,000 print 82 MB.
