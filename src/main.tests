@@ -304,6 +304,29 @@ test "a book is kept over two months" with scenarios {
   })
 }
 
+test "a replay that leaves out an override is refused, and the right one finishes the run"
+    with scenarios {
+  wrong = february_settled.replace("force germany abort\n", "")
+  with_tool(() => {
+    _ = on_book("--run 2027-02", february)
+    expect_refusal("--book book --run 2027-02", "run 2027-02", wrong)
+    expect_refusal("--book book --run 2027-02 --seed 5", "seed 1", february_settled)
+    expect on_book("--run 2027-02 --seed 1", february_settled) == printing("february-settled", 1)
+  })
+}
+
+const storm: [u8] = embed "../examples/storm.txt"
+
+test "a replay that forgets its storm's seed is refused, and is told the seed" with scenarios {
+  stopped = storm.utf8_lossy().replace("storm 30\nrecover", "storm 12")
+  with_tool(() => {
+    expect on_book("--run mar --seed 2", stopped).exit_code == 3
+    expect_refusal("--book book --run mar", "seed 2", "{stopped}recover")
+    expect on_book("--run mar --seed 2", "{stopped}recover").exit_code == 1
+    expect on_book("--list").stdout.ends_with("Net: 295.65 EUR\n\nBook: 1 open, 0 cleared.\n")
+  })
+}
+
 // The book above just after its --clear, as it was saved before names could be corrected.
 const first_layout: [u8] = embed "../test/book/first-layout.book"
 
