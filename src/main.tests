@@ -742,6 +742,13 @@ fn rename_at_random(edit model: ModelBook, edit rng: random.Rng) {
   model.expect_printed()
 }
 
+fn clear_at_random(edit model: ModelBook, edit rng: random.Rng, note: Str) {
+  index = rng.below(model.notes.size + 1)
+  is_open = model.notes.get(index) == ""
+  expect on_book("--clear {index + 1} --note {note}").exit_code == if is_open { 0 } else { 2 }
+  if is_open { model.notes[index] = note }
+}
+
 // Each month's storm is played again and again, and stopped at different points.
 test "the book agrees with a model that's kept from the printed lists" (seed: u32) with scenarios {
   with_tool(() => {
@@ -767,10 +774,55 @@ test "the book agrees with a model that's kept from the printed lists" (seed: u3
         if rng.below(3) == 0 { rename_at_random(edit model, edit rng) }
       }
 
-      index = rng.below(model.notes.size + 1)
-      is_open = model.notes.get(index) == ""
-      expect on_book("--clear {index + 1} --note n{month}").exit_code == if is_open { 0 } else { 2 }
-      if is_open { model.notes[index] = "n{month}" }
+      clear_at_random(edit model, edit rng, "n{month}")
+      model.expect_printed()
+    }
+  })
+}
+
+// Drops a line, swaps it with the next or changes a digit in it. Some slips are harmless.
+fn with_slip(text: Str, edit rng: random.Rng) -> Text {
+  var lines: List<Text> = text.lines().map(line => "{line}\n")
+  at = rng.below(lines.size)
+  match rng.below(3) {
+    0 => lines[at] = ""
+    1 => lines.swap(at, (at + 1) % lines.size)
+    else => lines[at] = lines[at].replace("{rng.below(3)}", "{rng.below(3)}")
+  }
+
+  lines.join("")
+}
+
+// The model only hears of the first scenario and seed, with the steps that accepted replays added.
+test "no slip in a replay rewrites a run, and recover always finishes it" (seed: u32)
+    with scenarios {
+  with_tool(() => {
+    var rng = random.new(seed), model = ModelBook {}
+    for month in 0..12 {
+      var meant = random_script(edit rng).text.replace("recover\n", "")
+      var accepted = copy meant
+      for round in 0..=4 {
+        if model.settled.has("m{month}") { break }
+        added: Text = if round == 4 { "recover\n" } else { "lose {round}%\nstorm {rng.below(9)}\n" }
+        var typed = copy accepted, typed_seed = month
+        if 0 < round < 4 {
+          if rng.below(2) == 0 { typed = with_slip(accepted, edit rng) }
+          if rng.below(4) == 0 { typed_seed = 1 }
+        }
+
+        run = on_book("--run m{month} --seed {typed_seed}", typed + added)
+        if run.exit_code == 2 and (typed != accepted or typed_seed != month) { continue }
+        accepted = typed + added
+        meant += added
+        plain = run_command("--seed {month}", meant)
+        expect run.exit_code == plain.exit_code and run.stdout.starts_with(plain.stdout)
+        reported = printed_repairs("m{month}", plain.stdout)
+        expect model.enter("m{month}", reported, plain.exit_code != 3)
+        if rng.below(4) == 0 { rename_at_random(edit model, edit rng) }
+        if rng.below(4) == 0 { clear_at_random(edit model, edit rng, "n{month}") }
+      }
+
+      expect model.settled.has("m{month}")
       model.expect_printed()
     }
   })
