@@ -30,6 +30,10 @@
 11. Straight after a rename, each repair that was under the old name is under the new one, and no
     other repair has moved.
 12. A rename changes no money: for each currency, the employees' nets add up to what they did before.
+13. Finishing a run never rewrites what had already happened in it. The run ends up with just the
+    repairs that its original scenario and seed, with the added steps, would give.
+14. An unsettled run can always be finished by adding `recover` to its last accepted scenario, with
+    the same seed, whatever has been cleared or renamed.
 
 ## Other rules
 - A stuck subsystem follows an override when it hears of it. One that was forced separately, or
@@ -57,8 +61,11 @@
 - If the reader closes the pipe, as `head` does, the command ends quietly with 141.
 
 ## Other rules of the book
-- A replay knows a system by its name, wherever it's declared. It compares amounts as they were
-  written, so 45.5 and 45.50 differ.
+- A replay of a settled run knows a system by its name, wherever it's declared.
+- A replay compares amounts as they were written, so 45.5 and 45.50 differ. It compares a step's
+  number by its value, and the order of postings only within each system.
+- A replay that doesn't continue its run is told just the first difference: in the seed, then in the
+  systems and their postings, and then in the steps, which are numbered without the `report` lines.
 - A system counts as entered only once it has repairs, so one whose report had no postings doesn't.
 - What `--run` prints above the ending, and its exit code, describe that play alone. It lists
   repairs that the book has cleared, and exits with 3 if it stops early, even if the run once settled.

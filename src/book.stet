@@ -2,14 +2,20 @@
 import bytes { Bytes }
 import ./messages { Decision }
 import ./payroll { Posting }
+import ./plays { Play }
 import ./ranges { Range, covers, numbers_in }
 
 // Systems go by name, since their positions may differ from one scenario to the next.
 pub data Repair { run: Text, system: Text, forced: Decision, forced_at: Text, posting: Posting }
 
-// What had reached the root by the end of one play of a run.
-pub data Run { name: Text, is_settled: Bool, repairs: List<Repair>, cleared_systems: Set<Text> }
-  where repairs.all(repair => repair.run == name)
+// One play of a run, and what had reached the root by its end.
+pub data Run {
+  name: Text,
+  play: Play,
+  is_settled: Bool,
+  repairs: List<Repair>,
+  cleared_systems: Set<Text>,
+} where repairs.all(repair => repair.run == name)
 
 // Why a command is refused.
 pub data Refusal { reason: Text }
@@ -24,10 +30,13 @@ pub type Book {
   // The employee of each renamed repair, by its number. Its posting keeps the name that was
   // reported, since that's what a replay is compared with.
   corrected_names: Map<Int, Text> = Map(),
+  // The last accepted play of each run that hasn't settled. Older builds didn't keep these.
+  last_plays: Map<Text, Play> = Map(),
 }
   // Otherwise a new repair could start out cleared or renamed.
   claim every number, _ in @notes { 1 <= number <= @repairs.size }
   claim every number, _ in @corrected_names { 1 <= number <= @repairs.size }
+  claim every name, _ in @last_plays { @runs.get(name) == false }
   claim every method { is_later(old self, self) }
 
 // Each repair has kept its number, each cleared one its note, and each settled run is still
@@ -46,6 +55,10 @@ pub spec fn is_open(book: Book, number: Int) -> Bool {
 
 spec fn repairs_at(repairs: [Repair], run: Text, system: Text) -> [Repair] {
   repairs.filter(repair => repair.run == run).filter(repair => repair.system == system)
+}
+
+spec fn continues_last_play(book: Book, run: Run) -> Bool {
+  if book.last_plays.get(run.name) is some(last) { plays.continues(last, run.play) }
 }
 
 // A replay changes no system that was entered, and adds none to a run that had settled.
@@ -78,7 +91,9 @@ fn Book.numbers(self) -> List<Int> { List.filled_by(@repairs.size, index => inde
 
 // Adds the repairs of the systems that are new to this run, and clears what its scenario cleared.
 pub fn Book.enter(edit self, run: Run) {
-  claim succeeds == every system: Text { agrees_at(old self, run, system) }
+  claim succeeds
+    == (continues_last_play(old self, run)
+      and every system: Text { agrees_at(old self, run, system) })
   claim if fails { identical(self, old self) }
 
   // However often it's played, the run has each reported repair once, and no other.
@@ -118,6 +133,10 @@ pub fn Book.enter(edit self, run: Run) {
     }
   }
 
+  if @last_plays.get(run.name) is some(last) and plays.difference(last, run.play) is some(change) {
+    refuse("run {run.name} was entered with {change}")
+  }
+
   added = @new_repairs(run)
   had_settled = @runs.get(run.name) == true
   if had_settled and added.first() is some(repair) {
@@ -126,6 +145,12 @@ pub fn Book.enter(edit self, run: Run) {
   }
 
   @runs[run.name] = had_settled or run.is_settled
+  if had_settled or run.is_settled {
+    _ = @last_plays.swap_remove(run.name)
+  } else {
+    @last_plays[run.name] = run.play
+  }
+
   @repairs.append(added)
   for index, repair in @repairs {
     invariant every number: Int {

@@ -1,3 +1,7 @@
+fn waiting(waits: [Size]) -> Play {
+  Play { seed: 1, systems: [], steps: waits.map(ticks => :wait(ticks)) }
+}
+
 // Each word, such as lyon:Lea, is one posting's system and its employee.
 fn run_of(name: Str, postings: Str, is_settled: Bool = false, cleared: [Text] = []) -> Run {
   repairs = postings.words().map(word => {
@@ -6,7 +10,7 @@ fn run_of(name: Str, postings: Str, is_settled: Bool = false, cleared: [Text] = 
     Repair { run: name, system, forced: :commit, forced_at: "france", posting }
   })
 
-  Run { name, is_settled, repairs, cleared_systems: Set.of(cleared) }
+  Run { name, play: waiting([]), is_settled, repairs, cleared_systems: Set.of(cleared) }
 }
 
 fn Book.outline(self) -> Text {
@@ -46,6 +50,23 @@ test "a replay can't change an override, or how an amount is written" {
   expect book.enter(Run { ..run, repairs: [changed] }) fails Refusal {
     reason: "run jan was entered with repairs at lyon, but would now have different ones",
   }
+}
+
+test "a replay has to continue its own run's last accepted play, until the run has settled" {
+  var book = Book()
+  run = run_of("jan", "")
+  book.enter(Run { ..run, play: waiting([1]) })
+  book.enter(Run { ..run, play: waiting([1, 2]) })
+  book.enter(run_of("feb", ""))
+  before = copy book
+  expect book.enter(Run { ..run, play: waiting([1, 3]), is_settled: true }) fails Refusal {
+    reason: "run jan was entered with 'wait 2' as step 2, but now has 'wait 3'",
+  }
+
+  expect book == before
+  book.enter(Run { ..run, play: waiting([1, 2, 3]), is_settled: true })
+  book.enter(Run { ..run, play: waiting([4]) })
+  book.enter(Run { ..run, play: waiting([5]) })
 }
 
 test "a settled run stays settled, and gains no repairs" {

@@ -1,13 +1,22 @@
 import system { FakeDisk }
 import ./book { Refusal, Repair, Run }
 import ./payroll { Posting }
+import ./plays { Play }
 
 with Fs, Disk, FileInfo, FileControl = FakeDisk.new()
 
 fn enter(path: Path, name: Str, may_create: Bool = true) -> Book {
   posting = Posting { employee: "Amélie Roux", amount: "-45.50", currency: "EUR" }
   repair = Repair { run: name, system: "lyon", forced: :abort, forced_at: "france", posting }
-  run = Run { name, is_settled: false, repairs: [repair], cleared_systems: Set.of([repair.system]) }
+  play = Play { seed: 1, systems: [], steps: [:wait(20)] }
+  run = Run {
+    name,
+    play,
+    is_settled: false,
+    repairs: [repair],
+    cleared_systems: Set.of([repair.system]),
+  }
+
   update(path, may_create, (edit latest) => latest.enter(run)).0
 }
 

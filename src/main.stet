@@ -16,9 +16,10 @@ import ./book_file { NotSaved }
 import ./book_view
 import ./cluster { Cluster, is_cleared }
 import ./payroll { SystemId, root }
+import ./plays { Play }
 import ./ranges { Range }
 import ./repairs { ended_wrongly }
-import ./scenario
+import ./scenario { Scenario }
 import ./simulation
 
 // Simulates a payroll run over a tree of systems, and lists the postings that need repair.
@@ -161,21 +162,21 @@ fn refuse_unless_one_line(text: Str, what: Str) {
   }
 }
 
-fn play_scenario(options: Options) -> simulation.Simulation {
+fn read_scenario(options: Options) -> Scenario {
   input = io.reader_or_stdin(options.file?.path()).read_all() catch e { refuse("{e}") }
   text = input.utf8() else refuse("the scenario isn't UTF-8")
-  parsed = scenario.parse(text) catch e { refuse("line {e.line_number}: {e.problem}") }
-  simulation.play(parsed, options.seed else 1, options.trace)
+  scenario.parse(text) catch e { refuse("line {e.line_number}: {e.problem}") }
 }
 
 fn carry_out(options: Options) -> u8 {
   commands = book_commands(options)
+  seed = options.seed else 1
   path = options.book?.path() else {
     if not commands.is_empty() {
       refuse("--run, --list, --clear, --history and --rename need --book")
     }
 
-    played = play_scenario(options)
+    played = simulation.play(read_scenario(options), seed, options.trace)
     return finish(played.transcript, exit_for(played.cluster))
   }
 
@@ -190,8 +191,9 @@ fn carry_out(options: Options) -> u8 {
 
   match command {
     :run(name) => {
-      played = play_scenario(options)
-      run = repairs.for_book(played.cluster, name)
+      parsed = read_scenario(options)
+      played = simulation.play(parsed, seed, options.trace)
+      run = repairs.for_book(played.cluster, name, Play(parsed, seed))
       (saved, _) = book_file.update(path, may_create: true, (edit latest) => latest.enter(run))
       finish(book_view.with_ending(played.transcript, saved), exit_for(played.cluster))
     }

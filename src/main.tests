@@ -311,7 +311,9 @@ test "a replay that leaves out an override is refused, and the right one finishe
     _ = on_book("--run 2027-02", february)
     expect_refusal("--book book --run 2027-02", "run 2027-02", wrong)
     expect_refusal("--book book --run 2027-02 --seed 5", "seed 1", february_settled)
-    expect on_book("--run 2027-02 --seed 1", february_settled) == printing("february-settled", 1)
+    plain = run_command("", february_settled)
+    expect on_book("--run 2027-02 --seed 1", february_settled)
+      == CommandResult { ..plain, stdout: "{plain.stdout}\nBook: 3 open, 3 cleared.\n" }
   })
 }
 
@@ -338,6 +340,19 @@ test "a book that a clerk already keeps goes on working" with scenarios {
     expect on_book("--rename 'Luc Martin' --to Luc")
       == CommandResult { stdout: "Repairs renamed: 4.\n\nBook: 4 open, 6 cleared.\n" }
     expect on_book("--run 2027-02", february_settled) == printing("february-settled", 1)
+  })
+}
+
+test "an older book's unsettled run is judged by its repairs, until a play of it is accepted"
+    with scenarios {
+  longer = february.replace("wait 20", "wait 40")
+  with_tool(() => {
+    write_file("book", first_layout)
+    expect_refusal("--book book --run 2027-02", "would now have different ones", january)
+    expect on_book("--run 2027-02 --seed 5", longer).exit_code == 3
+    expect_refusal("--book book --run 2027-02", "seed 5", longer)
+    expect_refusal("--book book --run 2027-02 --seed 5", "'wait 40'", february_settled)
+    expect on_book("--run 2027-02 --seed 5", concat([longer, "recover"])).exit_code == 1
   })
 }
 
@@ -638,6 +653,7 @@ type ModelBook {
   notes: List<Text> = [],
   names: List<Text> = [],  // what each repair is under now
   settled: Set<Text> = Set(),
+  scenarios: Map<Text, Text> = Map(),  // the last that was accepted for each run
 }
 
 // Reads the repairs off what a scenario prints without a book.
@@ -662,8 +678,13 @@ fn printed_repairs(run: Str, output: Str) -> List<ModelRepair> {
   found
 }
 
-// Returns false if the ticket has it refused.
-fn ModelBook.enter(edit self, run: Str, reported: [ModelRepair], is_settled: Bool) -> Bool {
+// Takes a scenario, and its result without a book. Returns false if the ticket has it refused.
+fn ModelBook.enter(edit self, run: Str, text: Str, plain: CommandResult) -> Bool {
+  if not @settled.has(run) and @scenarios.get(run) is some(last) and not text.starts_with(last) {
+    return false
+  }
+
+  reported = printed_repairs(run, plain.stdout)
   had = @repairs.filter(repair => repair.run == run)
   for old_one in had {
     now = reported.filter(repair => repair.system == old_one.system)
@@ -674,7 +695,8 @@ fn ModelBook.enter(edit self, run: Str, reported: [ModelRepair], is_settled: Boo
   @repairs.append(reported.filter(repair => not had.has(repair)))
   @notes.grow_to(@repairs.size, "")
   @names.append(@repairs[@names.size..].map(repair => repair.employee))
-  if is_settled { @settled.add(run) }
+  if plain.exit_code != 3 { @settled.add(run) }
+  @scenarios[run] = text
   true
 }
 
@@ -760,9 +782,9 @@ test "the book agrees with a model that's kept from the printed lists" (seed: u3
         (text, to_clear) =
           (script.text.replace("recover", ending), "s{rng.below(script.rows.size)}")
         plain = run_command("--seed {month}", text)
-        reported = printed_repairs("m{month}", plain.stdout)
-        is_entered = model.enter("m{month}", reported, plain.exit_code != 3)
-        run = on_book("--run m{month} --seed {month}", "{text}clear {to_clear}")
+        input = "{text}clear {to_clear}\n"
+        is_entered = model.enter("m{month}", input, plain)
+        run = on_book("--run m{month} --seed {month}", input)
         expect (run.exit_code != 2) == is_entered
         for index, repair in model.repairs {
           is_cleared = run.stdout.contains("clears the report on {repair.system}\n")
@@ -816,8 +838,7 @@ test "no slip in a replay rewrites a run, and recover always finishes it" (seed:
         meant += added
         plain = run_command("--seed {month}", meant)
         expect run.exit_code == plain.exit_code and run.stdout.starts_with(plain.stdout)
-        reported = printed_repairs("m{month}", plain.stdout)
-        expect model.enter("m{month}", reported, plain.exit_code != 3)
+        expect model.enter("m{month}", meant, plain)
         if rng.below(4) == 0 { rename_at_random(edit model, edit rng) }
         if rng.below(4) == 0 { clear_at_random(edit model, edit rng, "n{month}") }
       }

@@ -5,6 +5,7 @@ import ./cluster { Cluster, is_cleared }
 import ./guarantees
 import ./messages { Override, Report }
 import ./payroll { SystemId, root }
+import ./plays { Play }
 
 pub spec fn is_listed(cluster: Cluster, id: SystemId) -> Bool {
   cluster.nodes[root].open_reports.has(id)
@@ -79,7 +80,7 @@ pub fn by_override(cluster: Cluster) -> Map<Override, List<Report>> {
   groups
 }
 
-pub fn for_book(cluster: Cluster, name: Str) -> Run {
+pub fn for_book(cluster: Cluster, name: Str, take play: Play) -> Run {
   claim result.name == name and result.is_settled == cluster.is_settled()
   claim result.repairs == all_reports(cluster).flat_map(report => repairs_in(cluster, report, name))
   claim every system: Text {
@@ -92,6 +93,7 @@ pub fn for_book(cluster: Cluster, name: Str) -> Run {
   cleared = head.reports.keys().filter(id => not head.open_reports.has(id))
   Run {
     name,
+    play,
     is_settled: cluster.is_settled(),
     repairs: all_reports(cluster).flat_map(report => repairs_in(cluster, report, name)),
     cleared_systems: Set.of(cleared.map(id => cluster.tree.systems[id].name)),
