@@ -40,12 +40,16 @@ pub type Book {
   claim every method { is_later(old self, self) }
 
 // Each repair has kept its number, each cleared one its note, and each settled run is still
-// settled.
+// settled. An unsettled run's play has only been continued.
 pub spec fn is_later(was: Book, now: Book) -> Bool {
   was.repairs.is_prefix_of(now.repairs)
     and (every number, note in was.notes { now.notes.get(number) == note })
     and (every name, is_settled in was.runs {
       now.runs.get(name) == true or now.runs.get(name) == is_settled
+    })
+    and (every name, play in was.last_plays {
+      now.runs.get(name) == true
+        or (now.last_plays.get(name) is some(last) and plays.continues(play, last))
     })
 }
 
@@ -108,6 +112,17 @@ pub fn Book.enter(edit self, run: Run) {
     every name: Text {
       was = (old @runs).get(name)
       @runs.get(name) == if name == run.name { some(run.is_settled or was == true) } else { was }
+    }
+  }
+
+  // The next replay has to continue this play, unless the run has settled.
+  claim if succeeds {
+    every name: Text {
+      if name != run.name {
+        @last_plays.get(name) == (old @last_plays).get(name)
+      } else {
+        @runs.get(name) == true or @last_plays.get(name) == run.play
+      }
     }
   }
 

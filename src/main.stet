@@ -259,6 +259,11 @@ fn main() -> u8 {
     last simulation.play returned played and identical(cluster, played.cluster)
   }
 
+  // The book is told of the very scenario and seed that were played.
+  claim simulation.play.calls.size <= 1
+  claim before Play.new(parsed, seed) { simulation.play(parsed, seed, _) returned _ }
+  claim before repairs.for_book(_, _, play) { last Play.new returned made and play == made }
+
   options = read_options() catch e { return cli.report(e) }
   carry_out(options) catch e {
     match e {

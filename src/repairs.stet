@@ -81,7 +81,9 @@ pub fn by_override(cluster: Cluster) -> Map<Override, List<Report>> {
 }
 
 pub fn for_book(cluster: Cluster, name: Str, take play: Play) -> Run {
-  claim result.name == name and result.is_settled == cluster.is_settled()
+  claim result.name == name
+    and result.play == old play
+    and result.is_settled == cluster.is_settled()
   claim result.repairs == all_reports(cluster).flat_map(report => repairs_in(cluster, report, name))
   claim every system: Text {
     result.cleared_systems.has(system) == any id: SystemId {
