@@ -356,6 +356,38 @@ test "an older book's unsettled run is judged by its repairs, until a play of it
   })
 }
 
+// A book from before odd names were refused. It has `odd_names` as jan, with Fay, Lea and Paul
+// renamed to Latin-1 Müller and Möller, and U+200B. It has `firm` as U+200B and as Latin-1 März.
+const odd_names_book: [u8] = embed "../test/book/odd-names.book"
+
+const odd_names = """
+  {firm}
+  post lyon 1 EUR Lea # pension
+  post germany 2 EUR Gus\u{0}
+  wait for hq
+  cut germany
+  force france abort
+  force germany abort
+  wait 20
+  """
+
+// What main is given for an argument that's typed in Latin-1.
+fn in_latin1(text: Str) -> Text {
+  system.decode_file_name(text.char_list().map(char => u8(Int(char))))
+}
+
+test "an older book's runs can be finished and replayed, whatever names they have" with scenarios {
+  with_tool(() => {
+    write_file("book", odd_names_book)
+    for _ in 0..2 {
+      expect on_book("--run jan", "{odd_names}\nrecover").exit_code == 1
+      expect on_book("--run \u{200b}", "{firm}\nrecover").exit_code == 0
+      expect on_book(in_latin1("--run März"), "{firm}\nrecover").exit_code == 0
+      expect on_book("--history") == CommandResult { stdout: "Book: 6 open, 0 cleared.\n" }
+    }
+  })
+}
+
 test "--run prints and exits as it would without a book, before the ending" with scenarios {
   with_tool(() => {
     options = each("", "--seed 3 --trace", "-")
