@@ -329,7 +329,17 @@ test "a replay that forgets its storm's seed is refused, and is told the seed" w
   })
 }
 
-// The book above just after its --clear, as it was saved before names could be corrected.
+test "a comment after a posting is refused, with or without a book" with scenarios {
+  commented = january.replace("-248.00 EUR Amélie Roux", "-248.00 EUR Amélie Roux # pension")
+  has_book = each(false, true)
+  with_tool(() => {
+    if has_book { _ = on_book("--run feb", february) }
+    expect_refusal("", "line 11: ", commented)
+    expect_refusal("--book book --run jan", "line 11: ", commented)
+  })
+}
+
+// The two months' book just after its --clear, as it was saved before names could be corrected.
 const first_layout: [u8] = embed "../test/book/first-layout.book"
 
 test "a book that a clerk already keeps goes on working" with scenarios {
