@@ -339,6 +339,18 @@ test "a comment after a posting is refused, with or without a book" with scenari
   })
 }
 
+test "a comment after any line is refused there, and is never read as part of it" with scenarios {
+  comment = each(" # pension", "\t#\tsee #4711", " #", " #\r")
+  lines = each(january, storm).utf8_lossy().lines()
+  with_tool(() => {
+    for at, line in lines {
+      if line.is_empty() or line.starts_with("#") { continue }
+      text = "{lines[..at + 1].join("\n")}{comment}\n{lines[at + 1..].join("\n")}"
+      expect_refusal("", "line {at + 1}: ", text)
+    }
+  })
+}
+
 // The two months' book just after its --clear, as it was saved before names could be corrected.
 const first_layout: [u8] = embed "../test/book/first-layout.book"
 
