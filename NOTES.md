@@ -82,3 +82,4 @@
 - A replay compares employees' names as they were reported, whatever has been renamed. So the same
   scenario is still accepted, and undoes no rename, while one that respells an entered name is refused.
 - A repair that a replay adds after a rename comes under the scenario's spelling, as a new run's does.
+- Any other mistake in a scenario is reported before a bad employee's name, even on a later line.

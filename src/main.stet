@@ -19,7 +19,7 @@ import ./payroll { SystemId, root }
 import ./plays { Play }
 import ./ranges { Range }
 import ./repairs { ended_wrongly }
-import ./scenario { Scenario }
+import ./scenario { Mistake, Scenario }
 import ./simulation
 
 // Simulates a payroll run over a tree of systems, and lists the postings that need repair.
@@ -165,7 +165,11 @@ fn refuse_unless_one_line(text: Str, what: Str) {
 fn read_scenario(options: Options) -> Scenario {
   input = io.reader_or_stdin(options.file?.path()).read_all() catch e { refuse("{e}") }
   text = input.utf8() else refuse("the scenario isn't UTF-8")
-  scenario.parse(text) catch e { refuse("line {e.line_number}: {e.problem}") }
+  scenario.parse(text) catch e { refuse_line(e) }
+}
+
+fn refuse_line(mistake: Mistake) -> never {
+  refuse("line {mistake.line_number}: {mistake.problem}")
 }
 
 fn carry_out(options: Options) -> u8 {
@@ -176,7 +180,9 @@ fn carry_out(options: Options) -> u8 {
       refuse("--run, --list, --clear, --history and --rename need --book")
     }
 
-    played = simulation.play(read_scenario(options), seed, options.trace)
+    parsed = read_scenario(options)
+    if parsed.bad_name is some(mistake) { refuse_line(mistake) }
+    played = simulation.play(parsed, seed, options.trace)
     return finish(played.transcript, exit_for(played.cluster))
   }
 
@@ -194,7 +200,15 @@ fn carry_out(options: Options) -> u8 {
       parsed = read_scenario(options)
       played = simulation.play(parsed, seed, options.trace)
       run = repairs.for_book(played.cluster, name, Play(parsed, seed))
-      (saved, _) = book_file.update(path, may_create: true, (edit latest) => latest.enter(run))
+      (saved, _) = book_file.update(path, may_create: true, (edit latest) => {
+        // A run that an older build entered can be replayed, whatever names it has.
+        if not latest.runs.has(name) {
+          if parsed.bad_name is some(mistake) { refuse_line(mistake) }
+        }
+
+        latest.enter(run)
+      })
+
       finish(book_view.with_ending(played.transcript, saved), exit_for(played.cluster))
     }
     :list => {
@@ -221,7 +235,10 @@ fn carry_out(options: Options) -> u8 {
 }
 
 fn main() -> u8 {
-  claim after scenario.parse returned parsed { simulation.play(scenario: parsed) called }
+  claim after scenario.parse returned parsed {
+    simulation.play(scenario: parsed) called or parsed.bad_name is not none
+  }
+
   claim every simulation.play returned played {
     if book_file.update never failed {
       if print returned _ { is_right_code(played.cluster, result) } else { result == 101 }

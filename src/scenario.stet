@@ -22,13 +22,24 @@ pub type Step =
   | recover
   | report
 
-pub data Scenario { tree: Tree, steps: List<Step> }
+pub data Scenario {
+  tree: Tree,
+  steps: List<Step>,
+  // The first mistake in an employee's name. It's left to the caller, since older builds took such
+  // names, and the runs that they entered can still be replayed.
+  bad_name: Mistake?,
+}
 
 pub data Mistake { line_number: Int, problem: Text }
 
 type Problem { text: Text }
 
-type Parser { tree: Tree? = none, ids: Map<Text, SystemId> = Map(), steps: List<Step> = [] }
+type Parser {
+  tree: Tree? = none,
+  ids: Map<Text, SystemId> = Map(),
+  steps: List<Step> = [],
+  bad_name: Mistake? = none,
+}
 
 // How each kind of line is written, by its first word.
 const usages: Map<Text, Text> = Map.of_pairs([
@@ -53,18 +64,18 @@ const usages: Map<Text, Text> = Map.of_pairs([
 pub fn parse(text: Str) -> Scenario {
   var parser = Parser {}
   for index, line in text.trim_prefix("\u{feff}").lines() {
-    parser.read_line(line) catch problem {
+    parser.read_line(line, index + 1) catch problem {
       fail Mistake { line_number: index + 1, problem: problem.text }
     }
   }
 
-  Parser { tree: some(tree), steps, .. } = take parser
+  Parser { tree: some(tree), steps, bad_name, .. } = take parser
     else fail Mistake { line_number: 1, problem: "a scenario needs at least one system" }
 
-  Scenario { tree, steps }
+  Scenario { tree, steps, bad_name }
 }
 
-fn Parser.read_line(edit self, line: Str) {
+fn Parser.read_line(edit self, line: Str, line_number: Int) {
   // An editor may show this as two lines, and a comment or a name would swallow the second.
   if unicode.trim(line).chars.any(is_line_break) { refuse("a line has to end with LF or CR LF") }
   if line.is_blank() or line.trim().starts_with("#") { return }
@@ -74,6 +85,9 @@ fn Parser.read_line(edit self, line: Str) {
     ["system", name, "under", parent] => @add_subsystem(name, @find(parent))
     ["post", system, amount, currency, _, ..] => {
       @add_posting(@find(system), parse_posting(amount, currency, words[4..].join(" ")))
+      if @bad_name is none and problem_with_name(words[4..]) is some(problem) {
+        @bad_name = Mistake { line_number, problem }
+      }
     }
     else => @steps.push(@parse_step(words))
   }
@@ -156,6 +170,14 @@ fn parse_posting(amount: Str, currency: Str, take employee: Text) -> Posting {
   }
 
   Posting { employee, amount, currency }
+}
+
+fn problem_with_name(words: [Str]) -> Text? {
+  if words.has("#") {
+    return "an employee's name can't have # as a word, so put a comment on its own line"
+  }
+
+  none
 }
 
 fn parse_ticks(word: Str) -> Size {

@@ -47,6 +47,13 @@ test "each mistake is named, with its line" {
   expect mistake_in("frob").starts_with("2: 'frob' isn't one of: system, post, wait")
 }
 
+test "a name is bad if # is a word of it, and the first such line is given" {
+  text = "system #\npost # 1 EUR {each("Luc Martin #4711", "C# Ltd", "Luc\u{a0}# 4")}\n"
+  expect parse(text).bad_name is none
+  posting = "post # 1 EUR {each("#", "# Luc", "Luc # 4711")}\n"
+  expect parse(text + posting + posting).bad_name?.line_number == 3
+}
+
 test "a stray carriage return doesn't hide a posting" {
   first = each("post hq 1 EUR Ana", "# Bob's wages")
   expect mistake_in("{first}\rpost hq 2 EUR Bob") == "2: a line has to end with LF or CR LF"
