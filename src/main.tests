@@ -637,6 +637,26 @@ test "a rename reads both of its names as a scenario does" with scenarios {
   })
 }
 
+// A scenario whose only repair is for this employee.
+fn one_repair_for(employee: Str) -> Text {
+  "system a\nsystem b under a\npost b 1 EUR {employee}\nwait for a\nforce b abort\nrecover"
+}
+
+test "a name that's only a no-break space, or ends in a line break, can be corrected"
+    with scenarios {
+  name = each("Eve\u{2028}", "\u{a0}")
+  with_tool(() => {
+    expect on_book("--run jan", one_repair_for(name)).exit_code == 1
+    expect on_book("--rename '{name}' --to 'Eve Keller'")
+      == CommandResult { stdout: "Repairs renamed: 1.\n\nBook: 1 open, 0 cleared.\n" }
+  })
+}
+
+test "a name with a NUL is refused, with or without a book" with scenarios {
+  arguments = each("", "--book book --run jan")
+  with_tool(() => expect_refusal(arguments, "line 3: ", one_repair_for("Eve\u{0}Keller")))
+}
+
 const book_reads: List<Text> = ["--book book --list", "--book book --history"]
 
 // Each --run among these plays February.
