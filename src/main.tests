@@ -657,6 +657,43 @@ test "a name with a NUL is refused, with or without a book" with scenarios {
   with_tool(() => expect_refusal(arguments, "line 3: ", one_repair_for("Eve\u{0}Keller")))
 }
 
+// Spaces, line breaks, controls and invisible marks, and what a command line treats specially.
+const awkward =
+  "E -=#\t\r\u{0}\u{b}\u{c}\u{1b}\u{85}\u{a0}\u{200b}\u{2028}\u{feff}\u{fffd}\u{10fefc}"
+
+test "any name that the book takes can be typed, and so corrected" with scenarios {
+  first = each(awkward.char_list())
+  with_tool(() => {
+    for run, second in awkward.char_list() {
+      name = "{first}{second}"
+      if on_book("--run m{run}", one_repair_for(name)).exit_code == 2 { continue }
+      expect not name.has(0)
+      typed = system.decode_file_name(name.trim())
+      expect on_book("'--rename={typed}' --to Eve").stdout.starts_with("Repairs renamed: 1.\n")
+    }
+  })
+}
+
+test "every name in an older book can be corrected, even one that a replay adds" with scenarios {
+  names: List<Text> = [
+    in_latin1("Müller"),
+    in_latin1("Möller"),
+    "Lea # pension",
+    "\u{200b}",
+    "Gus",
+    "Gus\u{fffd}",
+  ]
+  with_tool(() => {
+    write_file("book", odd_names_book)
+    _ = on_book("--run jan", "{odd_names}\nrecover")
+    for name in names {
+      expect on_book("--rename '{name}' --to Eve").stdout.starts_with("Repairs renamed: 1.\n")
+    }
+
+    expect on_book("--list").stdout.contains("Net: 103 EUR")
+  })
+}
+
 const book_reads: List<Text> = ["--book book --list", "--book book --history"]
 
 // Each --run among these plays February.
