@@ -1,12 +1,8 @@
 # Notes
 
 ## Open questions about the spec
-- Should a rename treat a no-break space as a space? Its names are read "as in a scenario", which
-  keeps one as part of an employee's name and reads a tab as a space, though the book's rule below
-  has any Unicode space end a word, and keeps tabs. A rename follows the scenario, or else a name
-  that came in with a no-break space could never be corrected.
-- Should a scenario refuse an employee's name that's only Unicode spaces, or ends in a line break such
-  as U+2028? It takes them today, and a rename has to refuse them, so they can't be corrected.
+- Should a scenario refuse an employee's name that's too long to be an argument (128 KB on Linux)?
+  No limit is given, so it's entered, but it can't be typed to correct it, despite rule 15.
 
 ## Rules that must always hold
 1. Unless an operator forces a decision, no system commits the run while another aborts it.
@@ -34,6 +30,7 @@
     repairs that its original scenario and seed, with the added steps, would give.
 14. An unsettled run can always be finished by adding `recover` to its last accepted scenario, with
     the same seed, whatever has been cleared or renamed.
+15. Any employee's name that the book accepts can be corrected.
 
 ## Other rules
 - A stuck subsystem follows an override when it hears of it. One that was forced separately, or
@@ -77,9 +74,13 @@
   create a missing folder, so a book there can't be saved.
 - With `--book`, an option that's given twice is refused, so `--clear 1 --clear 2` can't drop one.
 - `--clear` takes only digits, commas and dashes. Its refusal names one number or range at fault.
-- Any Unicode space ends a word or counts as blank, and any kind of line break ends a note's line.
+- Any Unicode space ends a run's name or counts as blank, and any kind of line break ends a note's line.
   Other control characters in a note or a name, even tabs, are kept, but shown as U+FFFD.
 - A replay compares employees' names as they were reported, whatever has been renamed. So the same
   scenario is still accepted, and undoes no rename, while one that respells an entered name is refused.
 - A repair that a replay adds after a rename comes under the scenario's spelling, as a new run's does.
 - Any other mistake in a scenario is reported before a bad employee's name, even on a later line.
+- Only ASCII spaces and tabs part the words of an employee's name, so a `#` that's joined to a
+  no-break space isn't a word by itself.
+- An older book, or a replay of one of its runs, can have a NUL in a name. U+FFFD stands for it in
+  `--rename`'s OLD, unless some repair is under exactly that name.

@@ -10,7 +10,6 @@ import cli
 import io
 import printf
 import system
-import unicode
 import ./book { Book, Refusal, refuse }
 import ./book_file { NotSaved }
 import ./book_view
@@ -21,6 +20,7 @@ import ./ranges { Range }
 import ./repairs { ended_wrongly }
 import ./scenario { Mistake, Scenario }
 import ./simulation
+import ./typed
 
 // Simulates a payroll run over a tree of systems, and lists the postings that need repair.
 data Options {
@@ -133,8 +133,7 @@ fn book_commands(options: Options) -> List<BookCommand> {
   if options.list { commands.push(:list) }
   if options.history { commands.push(:history) }
   if options.clear is some(numbers) {
-    note = options.note else refuse("--clear needs --note")
-    refuse_unless_one_line(note, "the note")
+    note = typed.note(options.note else refuse("--clear needs --note"))
     commands.push(:clear(ranges.parse(numbers), note))
   } else if options.note is not none {
     refuse("--note needs --clear")
@@ -142,24 +141,12 @@ fn book_commands(options: Options) -> List<BookCommand> {
 
   if options.rename is some(old_name) {
     new_name = options.to else refuse("--rename needs --to")
-    commands.push(:rename(parse_employee(old_name), parse_employee(new_name)))
+    commands.push(:rename(old_name, typed.new_name(new_name)))
   } else if options.to is not none {
     refuse("--to needs --rename")
   }
 
   commands
-}
-
-// Spaces are read as in a scenario, so that a name matches however a posting would have it.
-fn parse_employee(written: Str) -> Text {
-  refuse_unless_one_line(written, "a name")
-  written.words().list().join(" ")
-}
-
-fn refuse_unless_one_line(text: Str, what: Str) {
-  if unicode.trim(text).is_empty() or text.chars.any(scenario.is_line_break) {
-    refuse("{what} has to be one line, and not blank")
-  }
 }
 
 fn read_scenario(options: Options) -> Scenario {
@@ -226,7 +213,7 @@ fn carry_out(options: Options) -> u8 {
     }
     :rename(old_name, new_name) => {
       (saved, renamed) = book_file.update(path, may_create: false, (edit latest) => {
-        latest.rename(old_name, new_name)
+        latest.rename(typed.old_name(latest, old_name), new_name)
       })
 
       finish(book_view.with_ending(["Repairs renamed: {renamed}."], saved), :clean)

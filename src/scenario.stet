@@ -177,6 +177,7 @@ fn problem_with_name(words: [Str]) -> Text? {
     return "an employee's name can't have # as a word, so put a comment on its own line"
   }
 
+  if words.any(word => word.has(0)) { return "an employee's name can't have a NUL" }
   none
 }
 
