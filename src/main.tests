@@ -694,6 +694,15 @@ test "every name in an older book can be corrected, even one that a replay adds"
   })
 }
 
+test "a new name or a note that can't be read is refused" with scenarios {
+  with_tool(() => {
+    _ = on_book("--run jan", january)
+    expect_refusal("--book book --rename 'Luc Martin' --to \u{200b}", "--to")
+    expect_refusal("--book book --clear 1 --note '\u{feff} \u{200b}'", "--note")
+    expect_refusal(in_latin1("--book book --rename 'Luc Martin' --to Müller"), "--to isn't UTF-8")
+  })
+}
+
 const book_reads: List<Text> = ["--book book --list", "--book book --history"]
 
 // Each --run among these plays February.

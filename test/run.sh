@@ -38,6 +38,10 @@ printf 'system \377\n' > binary
 expect_exit 2 "$PROGRAM" binary
 expect_text err "isn't UTF-8"
 
+expect_exit 2 "$PROGRAM" --book book --run "$(printf 'M\344rz')" scenario
+expect_text err "--run isn't UTF-8"
+[ ! -e book ]
+
 expect_exit 0 "$PROGRAM" --help
 expect_text out usage
 
