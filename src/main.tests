@@ -703,6 +703,41 @@ test "a new name or a note that can't be read is refused" with scenarios {
   })
 }
 
+// The ticket's unreadable characters, as ranges of code points, apart from the NUL.
+const unreadable: List<(u32, u32)> = [
+  (0x01, 0x20),
+  (0x7f, 0xa0),
+  (0x1680, 0x1680),
+  (0x2000, 0x200f),
+  (0x2028, 0x2029),
+  (0x202f, 0x202f),
+  (0x205f, 0x2060),
+  (0x3000, 0x3000),
+  (0xfeff, 0xfeff),
+]
+
+test "whatever is typed into the book is UTF-8, and has something to read" with scenarios {
+  (rest, option) = each(("", "--run"), ("--clear 1", "--note"), ("--rename 'Luc Martin'", "--to"))
+  readable = each("\u{200b}é\u{feff}", "\u{1}!", "\u{2010}", "\u{2061}", "\u{fffd}", "\u{10fefc}")
+  not_utf8: List<List<u8>> = [['M', 0xfc], [0xc3], [0xc0, 0xaf], [0xed, 0xa0, 0x80]]
+  command = "--book book {rest} {option}"
+  with_tool(() => {
+    _ = on_book("--run jan", january)
+    for (first, last) in unreadable {
+      for code in first..=last {
+        char = Char.of(code) else panic("none is a surrogate")
+        expect_refusal("{command} '{char}\u{200e}{char}'", "")
+      }
+    }
+
+    for value in not_utf8 {
+      expect_refusal("{command} {system.decode_file_name(value)}", "{option} isn't UTF-8")
+    }
+
+    expect run_command("{command} {system.decode_file_name(readable)}", january).stderr == ""
+  })
+}
+
 const book_reads: List<Text> = ["--book book --list", "--book book --history"]
 
 // Each --run among these plays February.
