@@ -190,6 +190,7 @@ fn carry_out(options: Options) -> u8 {
       (saved, _) = book_file.update(path, may_create: true, (edit latest) => {
         // A run that an older build entered can be replayed, whatever names it has.
         if not latest.runs.has(name) {
+          _ = typed.readable(name, "--run")
           if parsed.bad_name is some(mistake) { refuse_line(mistake) }
         }
 

@@ -22,12 +22,26 @@ fn argument_for(employee: Str) -> Text {
 
 pub fn new_name(argument: Str) -> Text {
   refuse_unless_one_line(argument, "a name")
-  single_spaced(argument)
+  single_spaced(readable(argument, "--to"))
 }
 
 pub fn note(argument: Str) -> Text {
   refuse_unless_one_line(argument, "the note")
-  argument
+  readable(argument, "--note")
+}
+
+// The text that was typed, which has to be UTF-8 and have something to see.
+pub fn readable(argument: Str, option: Str) -> Text {
+  text =
+    system.raw_name_bytes(argument).into_text() else refuse("the value of {option} isn't UTF-8")
+  if text.chars.all(is_invisible) { refuse("the value of {option} has nothing visible") }
+  text
+}
+
+fn is_invisible(char: Char) -> Bool {
+  char.is_space()
+    or unicode.category(char) is :control
+    or char is '\u{200b}'..='\u{200f}' | '\u{2060}' | '\u{feff}'
 }
 
 // Spaces are read as in a scenario, so that a name matches however a posting would have it.
