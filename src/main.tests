@@ -444,6 +444,7 @@ test "a wrong mix of options is refused, whether or not there's a book" with sce
     ("--book book --run feb missing.txt", "no such file"),
     ("--list", "--book"),
     ("--book book --list --run feb", "exactly one"),
+    ("--book book --list --list", "--list was given twice"),
     ("--book book --list -", "only --run"),
     ("--book book --list --seed 1", "only --run"),
     ("--book book --list --trace", "only --run"),
