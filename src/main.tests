@@ -484,6 +484,22 @@ test "a wrong mix of options is refused, whether or not there's a book" with sce
   })
 }
 
+test "each option that --help lists is refused if it's given twice with a book" with scenarios {
+  with_tool(() => {
+    _ = on_book("--run jan", january)
+    usages = run_command("--help").stdout.lines().filter(line => line.starts_with("  --"))
+    expect usages.size >= 10
+    for usage in usages {
+      (option, value) = usage.trim().cut_text("  ").0.cut(' ')
+      given: Text = if value is none { option } else { "{option} 1" }
+      expect_refusal("{given} --book book {given}", "{option} was given twice")
+    }
+
+    expect run_command("--trace --seed 2 --trace --seed 3", storm)
+      == run_command("--trace --seed 3", storm)
+  })
+}
+
 test "a book that can't be saved exits with 101" with scenarios {
   with_tool(() => {
     run = run_command("--book nowhere/book --run jan", january)
