@@ -117,7 +117,25 @@ fn read_options() -> Options {
   if options.book is none { return options }
 
   // Otherwise the last would win, and a clerk might think that both had been carried out.
-  cli.read<Options>("forced-commit", reject_repeats: true)
+  _ = cli.read<Options>("forced-commit", reject_repeats: true)
+  if repeated_flag() is some(flag) {
+    fail cli.invalid("forced-commit", "{system.unquoted_line(flag)} was given twice")
+  }
+
+  options
+}
+
+// `reject_repeats` only covers the options that have values. A value can't pass for a flag here,
+// since one that looks like a flag has to be joined to its option.
+fn repeated_flag() -> Text? {
+  var flags = Set<Text>()
+  for argument in Env.args() {
+    if argument == "--" { break }
+    if flags.has(argument) { return copy Str(argument) }
+    if argument.starts_with("--") { flags.add(argument) }
+  }
+
+  none
 }
 
 fn book_commands(options: Options) -> List<BookCommand> {
