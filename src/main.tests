@@ -317,6 +317,24 @@ test "a replay that leaves out an override is refused, and the right one finishe
   })
 }
 
+test "a run is finished after a rename, by a scenario that's laid out differently" with scenarios {
+  postings = "post swiss 75.00 CHF Eve\u{2028}\npost swiss 12.00 CHF Luc Martin #4711\n"
+  entered = february.utf8_lossy().replace("wait for", "{postings}wait for")
+  respaced = entered.replace("cut swiss", "cut   swiss").replace("wait 20", "report\n\nwait 20")
+  finished = "# Germany is back.\n{respaced}recover\n"
+  ending = "\nRun 2027-02 hasn't settled, so more may come.\nBook: 6 open, 0 cleared.\n"
+  with_tool(() => {
+    expect on_book("--run 2027-02", entered)
+      == CommandResult { exit_code: 3, stdout: run_command("", entered).stdout + ending }
+    expect on_book("--rename 'Eve\u{2028}' --to 'Eve Keller'")
+      == CommandResult { stdout: "Repairs renamed: 1.\n{ending}" }
+    expect on_book("--run 2027-02 --seed 1", finished) == CommandResult {
+      exit_code: 1,
+      stdout: "{run_command("", finished).stdout}\nBook: 8 open, 0 cleared.\n",
+    }
+  })
+}
+
 const storm: [u8] = embed "../examples/storm.txt"
 
 test "a replay that forgets its storm's seed is refused, and is told the seed" with scenarios {

@@ -21,9 +21,13 @@ for employees in 1 200000; do
     print "system hq\nsystem france under hq"
     for (s = 0; s < 10000; s++) print "system s" s " under france"
     for (p = 0; p < 200000; p++) print "post s" p % 10000 " 1000.01 EUR employee" p % employees
-    print "wait for hq\ncut france\nforce france abort\nwait 9\nrecover"
+    print "wait for hq\ncut france\nforce france abort\nwait 9"
   }' > scenario
 
+  expect_ending 3 'Book: 0 open, 0 cleared.' --run jan scenario
+  echo recover >> scenario
+  sed 's/^post s9999 1000.01/post s9999 1000.02/' scenario > mistyped
+  expect_ending 2 '' --run jan mistyped
   expect_ending 1 'Book: 200000 open, 0 cleared.' --run jan scenario
   expect_ending 1 'Book: 200000 open, 0 cleared.' --list
   [ "$(grep -c 'forced at' out) $(grep -c Net: out)" = "200000 $employees" ]
