@@ -72,10 +72,9 @@
   change may be there. It's safe to run it again.
 - A book that can't be read, or in which any byte has changed, is refused with 2. `--run` doesn't
   create a missing folder, so a book there can't be saved.
-- With `--book`, an option that's given twice is refused, so `--clear 1 --clear 2` can't drop one.
 - `--clear` takes only digits, commas and dashes. Its refusal names one number or range at fault.
-- Any Unicode space ends a run's name or counts as blank, and any kind of line break ends a note's line.
-  Other control characters in a note or a name, even tabs, are kept, but shown as U+FFFD.
+- A run's name can't have any Unicode space, and a note or `--to` can't have any kind of line break.
+  Other control characters in a note or a name, even a note's tabs, are kept, but shown as U+FFFD.
 - A replay compares employees' names as they were reported, whatever has been renamed. So the same
   scenario is still accepted, and undoes no rename, while one that respells an entered name is refused.
 - A repair that a replay adds after a rename comes under the scenario's spelling, as a new run's does.

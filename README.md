@@ -51,6 +51,14 @@ with `#` is a comment. The run starts at tick 1, and time passes only in `wait`,
 | `clear france` | An operator clears the root's report on this one system. |
 | `report` | Prints where things stand, as the end of a scenario does. |
 
+A comment needs a line of its own. A posting is refused if its employee has `#` as a word by itself,
+or a NUL. `Luc Martin #4711` is a name, and a no-break space is part of one. A dot is always the
+decimal point, and any three capitals are a currency. So `3.100 EUR` is 3.1, and if the currency is
+left out before `LEE Min Ho`, it's `LEE`.
+
+Very long waits take time, and under `delay 100%` much memory: 10,000 ticks over 10,000 waiting
+systems take about 3 GB.
+
 ## The repair book
 A book keeps the repairs from month to month. `--book FILE` takes exactly one of these:
 
@@ -79,8 +87,16 @@ The last of those prints:
     Book: 3 open, 5 cleared.
 
 To finish such a run, add steps to its scenario and play it again under the same name. That adds only
-the systems that are new to it. It's refused if an entered system's repairs would differ, or if the
-run had settled and would gain some. A `clear` in the scenario clears that system's open repairs.
+the systems that are new to it. Until the run has settled, a replay has to continue the last play
+that was accepted, or it's refused and told what differs:
+- It has the same seed, even if nothing is random. No `--seed` means 1.
+- It has the same systems in the same order, each with the same parent and the same postings in order.
+- Its steps begin with all of that play's steps, so `wait 40` doesn't continue `wait 20`. Comments,
+  spacing, line endings and `report` lines don't count.
+
+Any replay is refused if an entered system's repairs would differ, or if the run had settled and
+would gain some. That's all that's asked of a settled run, and of an older book's unsettled run until
+a play of it is accepted. A `clear` in the scenario clears that system's open repairs.
 
 If systems spell one employee's name in two ways, rename one spelling to the other:
 
@@ -88,13 +104,24 @@ If systems spell one employee's name in two ways, rename one spelling to the oth
 
 That prints a line such as `Repairs renamed: 3.`, and the two are then one employee, with one net for
 each currency. Spaces are read as in a scenario, and otherwise whole names have to match exactly.
-It's refused if either name is blank or has a line break, if they're the same, or if no repair is
-under OLD. Repairs that are entered later keep their own spelling. To play a run again, leave the
-names in its scenario as they were.
+OLD can be any name that a repair is under. It's refused if there's none, if NEW has a line break, or
+if they're the same. Repairs that are entered later keep their own spelling. To play a run again,
+leave the names in its scenario as they were.
+
+A value of `--to`, `--note` or `--run` is refused if it isn't UTF-8, or has nothing but Unicode spaces,
+control characters, U+200B to U+200F, U+2060 and U+FEFF. Neither that nor a `#` or a NUL in an
+employee's name stops the replay of a run that's already in the book. With `--book`, an option that's
+given twice is refused.
 
 A refusal exits with 2, and changes nothing. A book that can't be saved gives 101. Commands on one
 book may run at the same time. The file is binary, with a checksum, so it can't be edited by hand.
-Books from before `--rename` still work, but once this build has saved one, older builds refuse it.
+Older builds' books still work, but once this build has saved one, they refuse it.
+
+The book has these limits:
+- A mistyped run name enters the month again, since two months can be alike. Clear the copies with a
+  note.
+- Employees that were merged by a rename can't be parted.
+- Hard links to a book part at its next save. Symbolic links are fine.
 
 ## The protocol
 src/node.stet has the rules that each system follows.
@@ -136,8 +163,8 @@ outcome, or still has the outcome or a report to pass on.
   `clear` clears a report, and only a storm forces or crashes a system that the step doesn't name.
 - `reject` and `crash` abort any system that's up and hasn't voted. A system rejects the run only if
   the scenario says so. It times out only in the step that reaches the deadline, at tick 60 or later.
-- A scenario that parses is played, each step once and in order. Nothing happens to a system outside
-  those steps.
+- A scenario that parses, with no bad employee's name, is played, each step once and in order. Nothing
+  happens to a system outside those steps.
 
 **The list** (src/repairs.stet, src/summary.stet and src/main.stet)
 - Only systems that ended the wrong way are listed. Once the run has settled, all of them are, apart
@@ -152,13 +179,15 @@ outcome, or still has the outcome or a report to pass on.
   none did.
 - If the book refuses a run or can't be saved, no list is printed, and the exit code is 2 or 101.
 
-**The book** (src/book.stet, src/book_file.stet, src/repairs.stet and src/main.stet)
+**The book** (src/book.stet, src/book_file.stet, src/plays.stet, src/repairs.stet and src/main.stet)
 - No command drops or renumbers a repair of the book that it read. A cleared repair stays cleared, with
   the same note, and a settled run stays settled.
 - Once a run is entered, however often, its repairs are exactly the postings of the reports that
   reached the root, each once and with its system's override. No other run's repairs change.
-- The book refuses a replay exactly when an entered system's repairs would differ, or a settled run
-  would gain some.
+- When the book accepts a play of a run that's still unsettled, it keeps that play. Until the run
+  settles, no command changes its seed, systems or postings, or does more to its steps than add some.
+- The book refuses a replay exactly when it doesn't continue the play that's kept, an entered system's
+  repairs would differ, or a settled run would gain some. No play is kept for a settled run.
 - Entering a run clears just the open repairs whose reports its scenario cleared. Clearing by number
   clears just those repairs if they're all open, and otherwise changes nothing.
 - A rename moves each repair that's under the old name to the new one, moves no other, and counts
@@ -195,8 +224,13 @@ outcome, or still has the outcome or a report to pass on.
   including the names and the nets. Storms are stopped and replayed with renames in between, and the
   book's rows are compared with a model's.
 - The exit codes of `--list`, `--clear`, `--history` and `--rename`.
-- That a book from before `--rename` still works.
-- A book of 200,000 repairs. It takes 11 MB, or 15 MB if all are renamed, and a command takes under a
-  second and about 400 MB at most.
+- That a replay which continues a run gives just the repairs of its first scenario and seed with the
+  added steps, and that adding `recover` is always accepted. Storms are replayed with random slips,
+  and with renames and clears in between.
+- What a refused replay is told, and that comments, spacing and `report` lines don't count.
+- That any name in a book can be corrected, and that unreadable names and notes are refused.
+- That older builds' books still work, whatever names they have.
+- A book of 200,000 repairs. It takes 11 MB, with about 5 MB more if all are renamed, and as much again
+  while their run is unsettled. A command takes under a second and about 450 MB at most.
 - Size. The largest test has 10,101 systems and 200,000 postings. Each system keeps every report from
   below it, so memory grows with depth: a chain of 4,000, all forced wrongly, takes about 800 MB.

@@ -206,7 +206,7 @@ fn carry_out(options: Options) -> u8 {
       played = simulation.play(parsed, seed, options.trace)
       run = repairs.for_book(played.cluster, name, Play(parsed, seed))
       (saved, _) = book_file.update(path, may_create: true, (edit latest) => {
-        // A run that an older build entered can be replayed, whatever names it has.
+        // Older builds took these names, so they mustn't stop a replay.
         if not latest.runs.has(name) {
           _ = typed.readable(name, "--run")
           if parsed.bad_name is some(mistake) { refuse_line(mistake) }
