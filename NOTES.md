@@ -1,9 +1,5 @@
 # Notes
 
-## Open questions about the spec
-- Should a scenario refuse an employee's name that's too long to be an argument (128 KB on Linux)?
-  No limit is given, so it's entered, but it can't be typed to correct it, despite rule 15.
-
 ## Rules that must always hold
 1. Unless an operator forces a decision, no system commits the run while another aborts it.
 2. A run commits only if every system agreed to it, and its outcome never changes. It aborts only if
@@ -30,56 +26,54 @@
     repairs that its original scenario and seed, with the added steps, would give.
 14. An unsettled run can always be finished by adding `recover` to its last accepted scenario, with
     the same seed, whatever has been cleared or renamed.
-15. Any employee's name that the book accepts can be corrected.
+15. Any employee's name that the book accepts can be corrected, unless it's too long to be an
+    argument.
 
-## Other rules
-- A stuck subsystem follows an override when it hears of it. One that was forced separately, or
-  hears the real outcome first, doesn't.
-- Reports live on the simulated systems' disks. Only the book outlasts the command.
+## Other rules of a scenario
+- Lines end with LF or CR LF. Any other line break inside a line, even a comment, is refused.
 - Unanswered messages are sent again every 5 ticks.
+- A delayed message waits one tick, and may then be delayed again, so `delay 100%` holds them all.
+- A duplicated message arrives twice. Its copy may be delayed or lost, but isn't copied again.
 - Every system that hasn't voted aborts at one deadline: tick 60, plus 2 for each level that the tree
   has below its root.
 - A crash before tick 1 aborts the run too, even if the system restarts at once. So can a crash of a
   system that has dropped out, if its vote hasn't arrived.
 - An action that can't be taken, such as forcing a system that isn't stuck or is down, is logged
-  with its reason, and the scenario goes on. An override can't be changed or taken back.
+  with its reason, and the scenario goes on.
+- An override can't be changed or taken back. A stuck subsystem follows it on hearing of it, unless
+  it was forced separately, or hears the real outcome first.
 - A system that was forced the wrong way is reported even if it has no postings of its own.
-- Each system's report is cleared separately, and only while it's open and the root is up. So
-  clearing a country can't hide a subsystem's report that arrives later.
 - A report may say that the run aborted while the root is still undecided. That happens when a
   system in between has aborted, after which the run can't commit.
+- A report can be cleared only while it's open and the root is up. Clearing a country's can't hide
+  a subsystem's report that arrives later.
 - Overrides are listed in the order in which their systems were declared, and so are the systems
   under each.
-- Amounts are shown as they were written, and added up only in the book's nets. A currency is three
-  capital letters.
-- Lines end with LF or CR LF. Any other line break inside a line, even a comment, is refused.
-- A duplicated message arrives twice. Its copy may be delayed or lost, but isn't copied again.
-- A delayed message waits one tick, and may then be delayed again, so `delay 100%` holds them all.
+- Amounts are shown as they were written, and added up only in the book's nets.
 - If the reader closes the pipe, as `head` does, the command ends quietly with 141.
 
 ## Other rules of the book
-- A replay of a settled run knows a system by its name, wherever it's declared.
-- A replay compares amounts as they were written, so 45.5 and 45.50 differ. It compares a step's
-  number by its value, and the order of postings only within each system.
+- A replay is compared with what was entered as follows. Amounts count as they were written, so 45.5
+  and 45.50 differ, but a step's number counts by its value. Employees' names count as they were
+  reported, so a replay undoes no rename, and one that respells a name is refused. The order of
+  postings counts only within each system. A system counts as entered only once it has repairs, and
+  in a settled run it's known by its name, wherever it's declared.
 - A replay that doesn't continue its run is told just the first difference: in the seed, then in the
   systems and their postings, and then in the steps, which are numbered without the `report` lines.
-- A system counts as entered only once it has repairs, so one whose report had no postings doesn't.
 - What `--run` prints above the ending, and its exit code, describe that play alone. It lists
   repairs that the book has cleared, and exits with 3 if it stops early, even if the run once settled.
-- The book is saved before anything is printed. If it can't be, only the reason is printed. If the
-  output is lost afterwards, the command exits with 101 (or 141), and the change stands.
-- If the disk fails as a save is being confirmed, the command exits with 101, though the whole
-  change may be there. It's safe to run it again.
-- A book that can't be read, or in which any byte has changed, is refused with 2. `--run` doesn't
-  create a missing folder, so a book there can't be saved.
+- The book is saved before anything is printed, so the change stands even if the output is lost. If
+  it can't be saved, only the reason is printed. If the disk fails as the save is being confirmed,
+  the whole change may be there despite the exit code of 101. It's safe to give the command again.
+- A book that can't be read, or in which any byte has changed, is refused. `--run` doesn't create a
+  missing folder, so a book there can't be saved.
 - `--clear` takes only digits, commas and dashes. Its refusal names one number or range at fault.
+
+## Other rules of names and notes
 - A run's name can't have any Unicode space, and a note or `--to` can't have any kind of line break.
-  Other control characters in a note or a name, even a note's tabs, are kept, but shown as U+FFFD.
-- A replay compares employees' names as they were reported, whatever has been renamed. So the same
-  scenario is still accepted, and undoes no rename, while one that respells an entered name is refused.
-- A repair that a replay adds after a rename comes under the scenario's spelling, as a new run's does.
-- Any other mistake in a scenario is reported before a bad employee's name, even on a later line.
-- Only ASCII spaces and tabs part the words of an employee's name, so a `#` that's joined to a
-  no-break space isn't a word by itself.
+  Only ASCII spaces and tabs part the words of an employee's name, so a `#` that's joined to a
+  no-break space isn't a word by itself. Other control characters in a name or a note, even a note's
+  tabs, are kept, but shown as U+FFFD.
 - An older book, or a replay of one of its runs, can have a NUL in a name. U+FFFD stands for it in
   `--rename`'s OLD, unless some repair is under exactly that name.
+- Any other mistake in a scenario is reported before a bad employee's name, even on a later line.

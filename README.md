@@ -105,8 +105,8 @@ If systems spell one employee's name in two ways, rename one spelling to the oth
 That prints a line such as `Repairs renamed: 3.`, and the two are then one employee, with one net for
 each currency. Spaces are read as in a scenario, and otherwise whole names have to match exactly.
 OLD can be any name that a repair is under. It's refused if there's none, if NEW has a line break, or
-if they're the same. Repairs that are entered later keep their own spelling. To play a run again,
-leave the names in its scenario as they were.
+if they're the same. Repairs that are entered later, even by a replay, keep their own spelling. To play a
+run again, leave the names in its scenario as they were.
 
 A value of `--to`, `--note` or `--run` is refused if it isn't UTF-8, or has nothing but Unicode spaces,
 control characters, U+200B to U+200F, U+2060 and U+FEFF. Neither that nor a `#` or a NUL in an
@@ -121,6 +121,8 @@ The book has these limits:
 - A mistyped run name enters the month again, since two months can be alike. Clear the copies with a
   note.
 - Employees that were merged by a rename can't be parted.
+- An employee's name that's too long to be an argument (128 KB on Linux) is entered, but it can't be
+  typed as OLD, so it can't be corrected.
 - Hard links to a book part at its next save. Symbolic links are fine.
 
 ## The protocol
