@@ -4,20 +4,10 @@ import random
 import server/scenarios {
   CommandResult, check_all_or_nothing, check_concurrent, read_file_bytes, run_command, write_file,
 }
+import ./end_to_end/helpers { expect_book_refusal, expect_refusal, on_book, printing }
+import ./end_to_end/samples { february, february_settled, firm, january, random_script, storm }
 
 const example: [u8] = embed "../examples/forced-commit.txt"
-
-const firm = """
-  system hq
-  system france under hq
-  system lyon under france
-  system paris under france
-  system germany under hq
-  post france 10 EUR Fay
-  post lyon 20 EUR Lea
-  post paris 30 EUR Paul
-  post germany 40 EUR Gus
-  """
 
 fn with_tool(scene: fn()) { scenarios.run(main, autostart: false, scene) }
 
@@ -204,28 +194,6 @@ test "report shows the list as it stands, and isn't repeated at the end" with sc
   })
 }
 
-// A scenario's text, and the words of the rows that each system's postings should have.
-data Script { text: Text, rows: List<List<Text>> }
-
-// Up to eight systems, put through a storm. There are few employees and amounts, so that postings
-// often repeat, and their widths differ.
-fn random_script(edit rng: random.Rng) -> Script {
-  employees: List<Text> = ["Ana", "Zoé van der Berg", "山田 花子"]
-  amounts: List<Text> = ["0 CHF", "-1234567890123456789012.50 EUR"]
-  size = 2 + rng.below(7)
-  var text = "system s0\n", rows = List.filled(size, List<Text>())
-  for id in 1..size { text.add("system s{id} under s{rng.below(id)}\n") }
-  for _ in 0..rng.below(2 * size) {
-    id = rng.below(size)
-    (employee, amount) = (employees[rng.below(3)], amounts[rng.below(2)])
-    text.add("post s{id} {amount} {employee}\n")
-    rows[id].push("s{id} {employee} {amount}")
-  }
-
-  text.add("lose 10%\ndelay 20%\nduplicate 20%\nstorm {rng.below(60)}\nrecover\n")
-  Script { text, rows }
-}
-
 // The layout and the parser aren't proved, so this reads only what went in and what was printed.
 test "a clerk is told to reverse or make just the postings that ended wrongly" (seed: u32)
     with scenarios {
@@ -265,29 +233,6 @@ test "a clerk is told to reverse or make just the postings that ended wrongly" (
   })
 }
 
-const january: [u8] = embed "../examples/january.txt"
-const february: [u8] = embed "../examples/february.txt"
-const february_settled = concat([february, "recover\nclear swiss\n"])
-const book_outputs = embed "../test/book/"
-
-fn on_book(arguments: Str, input: [u8] = []) -> CommandResult {
-  run_command("--book book {arguments}", input)
-}
-
-// A command that prints what's in test/book/NAME.out.
-fn printing(name: Str, exit_code: Int) -> CommandResult {
-  (_, output) = book_outputs.first_where(file => file.0 == "{name}.out") else panic("no such file")
-  CommandResult { exit_code, stdout: output.utf8_lossy() }
-}
-
-fn expect_refusal(arguments: Str, reason: Str, input: [u8] = january) {
-  before = read_file_bytes("book")
-  run = run_command(arguments, input)
-  expect run.exit_code == 2 and run.stdout == ""
-  expect run.stderr.contains(reason) and run.stderr.lines().size == 1
-  expect read_file_bytes("book") == before
-}
-
 test "a book is kept over two months" with scenarios {
   with_tool(() => {
     expect on_book("--run 2027-01", january) == printing("january", 1)
@@ -297,8 +242,8 @@ test "a book is kept over two months" with scenarios {
       stdout: "Run 2027-02 hasn't settled, so more may come.\nBook: 4 open, 4 cleared.\n",
     }
 
-    expect_refusal("--book book --clear 3,6 --note 'Journal 89'", "repair 6 is already cleared")
-    expect_refusal("--book book --run 2027-01", "2027-01", february_settled)
+    expect_book_refusal("--clear 3,6 --note 'Journal 89'", "repair 6 is already cleared")
+    expect_book_refusal("--run 2027-01", "2027-01", february_settled)
     expect on_book("--run 2027-02", february_settled) == printing("february-settled", 1)
     expect on_book("--history") == printing("history", 0)
   })
@@ -309,8 +254,8 @@ test "a replay that leaves out an override is refused, and the right one finishe
   wrong = february_settled.replace("force germany abort\n", "")
   with_tool(() => {
     _ = on_book("--run 2027-02", february)
-    expect_refusal("--book book --run 2027-02", "run 2027-02", wrong)
-    expect_refusal("--book book --run 2027-02 --seed 5", "seed 1", february_settled)
+    expect_book_refusal("--run 2027-02", "run 2027-02", wrong)
+    expect_book_refusal("--run 2027-02 --seed 5", "seed 1", february_settled)
     plain = run_command("", february_settled)
     expect on_book("--run 2027-02 --seed 1", february_settled)
       == CommandResult { ..plain, stdout: "{plain.stdout}\nBook: 3 open, 3 cleared.\n" }
@@ -335,13 +280,11 @@ test "a run is finished after a rename, by a scenario that's laid out differentl
   })
 }
 
-const storm: [u8] = embed "../examples/storm.txt"
-
 test "a replay that forgets its storm's seed is refused, and is told the seed" with scenarios {
   stopped = storm.utf8_lossy().replace("storm 30\nrecover", "storm 12")
   with_tool(() => {
     expect on_book("--run mar --seed 2", stopped).exit_code == 3
-    expect_refusal("--book book --run mar", "seed 2", "{stopped}recover")
+    expect_book_refusal("--run mar", "seed 2", "{stopped}recover")
     expect on_book("--run mar --seed 2", "{stopped}recover").exit_code == 1
     expect on_book("--list").stdout.ends_with("Net: 295.65 EUR\n\nBook: 1 open, 0 cleared.\n")
   })
@@ -353,7 +296,7 @@ test "a comment after a posting is refused, with or without a book" with scenari
   with_tool(() => {
     if has_book { _ = on_book("--run feb", february) }
     expect_refusal("", "line 11: ", commented)
-    expect_refusal("--book book --run jan", "line 11: ", commented)
+    expect_book_refusal("--run jan", "line 11: ", commented)
   })
 }
 
@@ -388,10 +331,10 @@ test "an older book's unsettled run is judged by its repairs, until a play of it
   longer = february.replace("wait 20", "wait 40")
   with_tool(() => {
     write_file("book", first_layout)
-    expect_refusal("--book book --run 2027-02", "would now have different ones", january)
+    expect_book_refusal("--run 2027-02", "would now have different ones", january)
     expect on_book("--run 2027-02 --seed 5", longer).exit_code == 3
-    expect_refusal("--book book --run 2027-02", "seed 5", longer)
-    expect_refusal("--book book --run 2027-02 --seed 5", "'wait 40'", february_settled)
+    expect_book_refusal("--run 2027-02", "seed 5", longer)
+    expect_book_refusal("--run 2027-02 --seed 5", "'wait 40'", february_settled)
     expect on_book("--run 2027-02 --seed 5", concat([longer, "recover"])).exit_code == 1
   })
 }
@@ -498,7 +441,7 @@ test "a wrong mix of options is refused, whether or not there's a book" with sce
   with_tool(() => {
     if has_book { _ = on_book("--run jan", january) }
     for (arguments, reason) in cases { expect_refusal(arguments, reason) }
-    expect_refusal("--book book --run feb", "line 1", "nonsense")
+    expect_book_refusal("--run feb", "line 1", "nonsense")
   })
 }
 
@@ -528,13 +471,13 @@ test "a book that can't be saved exits with 101" with scenarios {
 test "a missing book is refused, and so is a file that isn't a whole one" with scenarios {
   commands: List<Text> = ["--list", "--history", "--clear 1 --note paid", "--rename a --to b"]
   with_tool(() => {
-    for command in commands { expect_refusal("--book book {command}", "there's no book") }
+    for command in commands { expect_book_refusal("{command}", "there's no book") }
     _ = on_book("--run jan", january)
     whole = read_file_bytes("book") else panic("it was created")
     for size in [0, whole.size / 2, whole.size - 1] {
       write_file("book", whole[..size])
-      expect_refusal("--book book --run feb", "isn't a whole")
-      for command in commands { expect_refusal("--book book {command}", "isn't a whole") }
+      expect_book_refusal("--run feb", "isn't a whole")
+      for command in commands { expect_book_refusal("{command}", "isn't a whole") }
     }
   })
 }
@@ -585,9 +528,7 @@ test "one unknown number refuses the whole of a --clear" with scenarios {
 
   with_tool(() => {
     _ = on_book("--run jan", january)
-    for (numbers, reason) in cases {
-      expect_refusal("--book book --clear {numbers} --note paid", reason)
-    }
+    for (numbers, reason) in cases { expect_book_refusal("--clear {numbers} --note paid", reason) }
 
     expect on_book("--clear 1-4 --note paid")
       == CommandResult { stdout: "Book: 0 open, 4 cleared.\n" }
@@ -628,7 +569,7 @@ test "three spellings of a name become one employee" with scenarios {
     expect on_book("--clear 4 --note 'Journal 90'") == CommandResult { stdout: ending }
     expect on_book("--rename 'Amelie Roux' --to 'ROUX Amélie'")
       == CommandResult { stdout: "Repairs renamed: 3.\n\n{ending}" }
-    expect_refusal("--book book --rename 'Amelie Roux' --to 'Amélie Roux'", "Amelie Roux")
+    expect_book_refusal("--rename 'Amelie Roux' --to 'Amélie Roux'", "Amelie Roux")
     expect on_book("--rename 'ROUX Amélie' --to ' Amélie  Roux '")
       == CommandResult { stdout: "Repairs renamed: 4.\n\n{ending}" }
     expect on_book("--list") == printing("renamed-list", 1)
@@ -649,11 +590,11 @@ test "a rename refuses a name that's blank, has a line break or is the same as t
   with_tool(() => {
     _ = on_book("--run jan", january)
     for name in bad_names {
-      expect_refusal("--book book --rename '{name}' --to Luc", "one line, and not blank")
-      expect_refusal("--book book --rename 'Luc Martin' --to '{name}'", "one line, and not blank")
+      expect_book_refusal("--rename '{name}' --to Luc", "one line, and not blank")
+      expect_book_refusal("--rename 'Luc Martin' --to '{name}'", "one line, and not blank")
     }
 
-    expect_refusal("--book book --rename ' Luc Martin' --to 'Luc  Martin'", "both 'Luc Martin'")
+    expect_book_refusal("--rename ' Luc Martin' --to 'Luc  Martin'", "both 'Luc Martin'")
   })
 }
 
@@ -732,8 +673,8 @@ test "every name in an older book can be corrected, even one that a replay adds"
 test "a new name or a note that can't be read is refused" with scenarios {
   with_tool(() => {
     _ = on_book("--run jan", january)
-    expect_refusal("--book book --rename 'Luc Martin' --to \u{200b}", "--to")
-    expect_refusal("--book book --clear 1 --note '\u{feff} \u{200b}'", "--note")
+    expect_book_refusal("--rename 'Luc Martin' --to \u{200b}", "--to")
+    expect_book_refusal("--clear 1 --note '\u{feff} \u{200b}'", "--note")
     expect_refusal(in_latin1("--book book --rename 'Luc Martin' --to Müller"), "--to isn't UTF-8")
   })
 }
@@ -755,21 +696,21 @@ test "whatever is typed into the book is UTF-8, and has something to read" with 
   (rest, option) = each(("", "--run"), ("--clear 1", "--note"), ("--rename 'Luc Martin'", "--to"))
   readable = each("\u{200b}é\u{feff}", "\u{1}!", "\u{2010}", "\u{2061}", "\u{fffd}", "\u{10fefc}")
   not_utf8: List<List<u8>> = [['M', 0xfc], [0xc3], [0xc0, 0xaf], [0xed, 0xa0, 0x80]]
-  command = "--book book {rest} {option}"
+  command = "{rest} {option}"
   with_tool(() => {
     _ = on_book("--run jan", january)
     for (first, last) in unreadable {
       for code in first..=last {
         char = Char.of(code) else panic("none is a surrogate")
-        expect_refusal("{command} '{char}\u{200e}{char}'", "")
+        expect_book_refusal("{command} '{char}\u{200e}{char}'", "")
       }
     }
 
     for value in not_utf8 {
-      expect_refusal("{command} {system.decode_file_name(value)}", "{option} isn't UTF-8")
+      expect_book_refusal("{command} {system.decode_file_name(value)}", "{option} isn't UTF-8")
     }
 
-    expect run_command("{command} {system.decode_file_name(readable)}", january).stderr == ""
+    expect on_book("{command} {system.decode_file_name(readable)}", january).stderr == ""
   })
 }
 
