@@ -287,87 +287,6 @@ test "a replay that forgets its storm's seed is refused, and is told the seed" w
   })
 }
 
-test "a comment after a posting is refused, with or without a book" with scenarios {
-  commented = january.replace("-248.00 EUR Amélie Roux", "-248.00 EUR Amélie Roux # pension")
-  has_book = each(false, true)
-  with_tool(() => {
-    if has_book { _ = on_book("--run feb", february) }
-    expect_refusal("", "line 11: ", commented)
-    expect_book_refusal("--run jan", "line 11: ", commented)
-  })
-}
-
-test "a comment after any line is refused there, and is never read as part of it" with scenarios {
-  comment = each(" # pension", "\t#\tsee #4711", " #", " #\r")
-  lines = each(january, storm).utf8_lossy().lines()
-  with_tool(() => {
-    for at, line in lines {
-      if line.is_empty() or line.starts_with("#") { continue }
-      text = "{lines[..at + 1].join("\n")}{comment}\n{lines[at + 1..].join("\n")}"
-      expect_refusal("", "line {at + 1}: ", text)
-    }
-  })
-}
-
-// The two months' book just after its --clear, as it was saved before names could be corrected.
-const first_layout: [u8] = embed "../test/book/first-layout.book"
-
-test "a book that a clerk already keeps goes on working" with scenarios {
-  with_tool(() => {
-    write_file("book", first_layout)
-    expect on_book("--run 2027-02", february_settled) == printing("february-settled", 1)
-    expect on_book("--history") == printing("history", 0)
-    expect on_book("--rename 'Luc Martin' --to Luc")
-      == CommandResult { stdout: "Repairs renamed: 4.\n\nBook: 4 open, 6 cleared.\n" }
-    expect on_book("--run 2027-02", february_settled) == printing("february-settled", 1)
-  })
-}
-
-test "an older book's unsettled run is judged by its repairs, until a play of it is accepted"
-    with scenarios {
-  longer = february.replace("wait 20", "wait 40")
-  with_tool(() => {
-    write_file("book", first_layout)
-    expect_book_refusal("--run 2027-02", "would now have different ones", january)
-    expect on_book("--run 2027-02 --seed 5", longer).exit_code == 3
-    expect_book_refusal("--run 2027-02", "seed 5", longer)
-    expect_book_refusal("--run 2027-02 --seed 5", "'wait 40'", february_settled)
-    expect on_book("--run 2027-02 --seed 5", concat([longer, "recover"])).exit_code == 1
-  })
-}
-
-// A book from before odd names were refused. It has `odd_names` as jan, with Fay, Lea and Paul
-// renamed to Latin-1 Müller and Möller, and U+200B. It has `firm` as U+200B and as Latin-1 März.
-const odd_names_book: [u8] = embed "../test/book/odd-names.book"
-
-const odd_names = """
-  {firm}
-  post lyon 1 EUR Lea # pension
-  post germany 2 EUR Gus\u{0}
-  wait for hq
-  cut germany
-  force france abort
-  force germany abort
-  wait 20
-  """
-
-// What main is given for an argument that's typed in Latin-1.
-fn in_latin1(text: Str) -> Text {
-  system.decode_file_name(text.char_list().map(char => u8(Int(char))))
-}
-
-test "an older book's runs can be finished and replayed, whatever names they have" with scenarios {
-  with_tool(() => {
-    write_file("book", odd_names_book)
-    for _ in 0..2 {
-      expect on_book("--run jan", "{odd_names}\nrecover").exit_code == 1
-      expect on_book("--run \u{200b}", "{firm}\nrecover").exit_code == 0
-      expect on_book(in_latin1("--run März"), "{firm}\nrecover").exit_code == 0
-      expect on_book("--history") == CommandResult { stdout: "Book: 6 open, 0 cleared.\n" }
-    }
-  })
-}
-
 test "--run prints and exits as it would without a book, before the ending" with scenarios {
   with_tool(() => {
     options = each("", "--seed 3 --trace", "-")
@@ -552,161 +471,5 @@ test "a repair keeps its first note, though a replay clears its report" with sce
     _ = on_book("--run jan", concat([january, "clear france"]))
     _ = on_book("--run jan", january)
     expect on_book("--history") == CommandResult { stdout: expected }
-  })
-}
-
-const misspelled_january: [u8] = embed "../test/book/misspelled-january.txt"
-const misspelled_february: [u8] = embed "../test/book/misspelled-february.txt"
-
-test "three spellings of a name become one employee" with scenarios {
-  ending = "Book: 6 open, 1 cleared.\n"
-  with_tool(() => {
-    expect on_book("--run 2027-01", misspelled_january) == printing("misspelled-january", 1)
-    expect on_book("--run 2027-02", misspelled_february) == printing("misspelled-february", 1)
-    expect on_book("--clear 4 --note 'Journal 90'") == CommandResult { stdout: ending }
-    expect on_book("--rename 'Amelie Roux' --to 'ROUX Amélie'")
-      == CommandResult { stdout: "Repairs renamed: 3.\n\n{ending}" }
-    expect_book_refusal("--rename 'Amelie Roux' --to 'Amélie Roux'", "Amelie Roux")
-    expect on_book("--rename 'ROUX Amélie' --to ' Amélie  Roux '")
-      == CommandResult { stdout: "Repairs renamed: 4.\n\n{ending}" }
-    expect on_book("--list") == printing("renamed-list", 1)
-    expect on_book("--history") == printing("renamed-history", 0)
-  })
-}
-
-test "a rename refuses a name that's blank, has a line break or is the same as the other"
-    with scenarios {
-  bad_names: List<Text> = [
-    "",
-    " \t\u{a0}",
-    "Luc\nMartin",
-    "Luc Martin\r",
-    "\u{c}Luc Martin",
-    "Luc\u{2028}Martin",
-  ]
-  with_tool(() => {
-    _ = on_book("--run jan", january)
-    for name in bad_names {
-      expect_book_refusal("--rename '{name}' --to Luc", "one line, and not blank")
-      expect_book_refusal("--rename 'Luc Martin' --to '{name}'", "one line, and not blank")
-    }
-
-    expect_book_refusal("--rename ' Luc Martin' --to 'Luc  Martin'", "both 'Luc Martin'")
-  })
-}
-
-test "a rename reads both of its names as a scenario does" with scenarios {
-  name =
-    each(" Ana \t Diaz ", "Ana\tDiaz", "Ana\u{a0}Diaz", "Fay\u{a0}", "山田\u{3000}花子", "-Ana")
-  ending = "Run feb hasn't settled, so more may come.\nBook: 4 open, 0 cleared.\n"
-  with_tool(() => {
-    steps = "wait for hq\nforce france abort\nrecover"
-    _ = on_book("--run jan", "{firm}\npost lyon 1 EUR {name}\n{steps}")
-    _ = on_book("--run feb", firm)
-    expect on_book("--rename Fay '--to={name}'")
-      == CommandResult { stdout: "Repairs renamed: 1.\n\n{ending}" }
-    expect on_book("'--rename={name}' --to Fay")
-      == CommandResult { stdout: "Repairs renamed: 2.\n\n{ending}" }
-  })
-}
-
-// A scenario whose only repair is for this employee.
-fn one_repair_for(employee: Str) -> Text {
-  "system a\nsystem b under a\npost b 1 EUR {employee}\nwait for a\nforce b abort\nrecover"
-}
-
-test "a name that's only a no-break space, or ends in a line break, can be corrected"
-    with scenarios {
-  name = each("Eve\u{2028}", "\u{a0}")
-  with_tool(() => {
-    expect on_book("--run jan", one_repair_for(name)).exit_code == 1
-    expect on_book("--rename '{name}' --to 'Eve Keller'")
-      == CommandResult { stdout: "Repairs renamed: 1.\n\nBook: 1 open, 0 cleared.\n" }
-  })
-}
-
-test "a name with a NUL is refused, with or without a book" with scenarios {
-  arguments = each("", "--book book --run jan")
-  with_tool(() => expect_refusal(arguments, "line 3: ", one_repair_for("Eve\u{0}Keller")))
-}
-
-// Spaces, line breaks, controls and invisible marks, and what a command line treats specially.
-const awkward =
-  "E -=#\t\r\u{0}\u{b}\u{c}\u{1b}\u{85}\u{a0}\u{200b}\u{2028}\u{feff}\u{fffd}\u{10fefc}"
-
-test "any name that the book takes can be typed, and so corrected" with scenarios {
-  first = each(awkward.char_list())
-  with_tool(() => {
-    for run, second in awkward.char_list() {
-      name = "{first}{second}"
-      if on_book("--run m{run}", one_repair_for(name)).exit_code == 2 { continue }
-      expect not name.has(0)
-      typed = system.decode_file_name(name.trim())
-      expect on_book("'--rename={typed}' --to Eve").stdout.starts_with("Repairs renamed: 1.\n")
-    }
-  })
-}
-
-test "every name in an older book can be corrected, even one that a replay adds" with scenarios {
-  names: List<Text> = [
-    in_latin1("Müller"),
-    in_latin1("Möller"),
-    "Lea # pension",
-    "\u{200b}",
-    "Gus",
-    "Gus\u{fffd}",
-  ]
-  with_tool(() => {
-    write_file("book", odd_names_book)
-    _ = on_book("--run jan", "{odd_names}\nrecover")
-    for name in names {
-      expect on_book("--rename '{name}' --to Eve").stdout.starts_with("Repairs renamed: 1.\n")
-    }
-
-    expect on_book("--list").stdout.contains("Net: 103 EUR")
-  })
-}
-
-test "a new name or a note that can't be read is refused" with scenarios {
-  with_tool(() => {
-    _ = on_book("--run jan", january)
-    expect_book_refusal("--rename 'Luc Martin' --to \u{200b}", "--to")
-    expect_book_refusal("--clear 1 --note '\u{feff} \u{200b}'", "--note")
-    expect_refusal(in_latin1("--book book --rename 'Luc Martin' --to Müller"), "--to isn't UTF-8")
-  })
-}
-
-// The ticket's unreadable characters, as ranges of code points, apart from the NUL.
-const unreadable: List<(u32, u32)> = [
-  (0x01, 0x20),
-  (0x7f, 0xa0),
-  (0x1680, 0x1680),
-  (0x2000, 0x200f),
-  (0x2028, 0x2029),
-  (0x202f, 0x202f),
-  (0x205f, 0x2060),
-  (0x3000, 0x3000),
-  (0xfeff, 0xfeff),
-]
-
-test "whatever is typed into the book is UTF-8, and has something to read" with scenarios {
-  (rest, option) = each(("", "--run"), ("--clear 1", "--note"), ("--rename 'Luc Martin'", "--to"))
-  readable = each("\u{200b}é\u{feff}", "\u{1}!", "\u{2010}", "\u{2061}", "\u{fffd}", "\u{10fefc}")
-  not_utf8: List<List<u8>> = [['M', 0xfc], [0xc3], [0xc0, 0xaf], [0xed, 0xa0, 0x80]]
-  command = "{rest} {option}"
-  with_tool(() => {
-    _ = on_book("--run jan", january)
-    for (first, last) in unreadable {
-      for code in first..=last {
-        char = Char.of(code) else panic("none is a surrogate")
-        expect_book_refusal("{command} '{char}\u{200e}{char}'", "")
-      }
-    }
-
-    for value in not_utf8 {
-      expect_book_refusal("{command} {system.decode_file_name(value)}", "{option} isn't UTF-8")
-    }
-
-    expect on_book("{command} {system.decode_file_name(readable)}", january).stderr == ""
   })
 }

@@ -1,4 +1,5 @@
 // Helpers for the tests in this folder, which run the real main on a simulated machine.
+import system
 import server/scenarios { CommandResult, read_file_bytes, run_command }
 import ./samples { january }
 
@@ -27,4 +28,9 @@ pub fn expect_refusal(arguments: Str, reason: Str, input: [u8] = january) {
 // The same, for a command that's written as for `on_book`.
 pub fn expect_book_refusal(arguments: Str, reason: Str, input: [u8] = january) {
   expect_refusal("--book book {arguments}", reason, input)
+}
+
+// What main is given for an argument that's typed in Latin-1.
+pub fn in_latin1(text: Str) -> Text {
+  system.decode_file_name(text.char_list().map(char => u8(Int(char))))
 }
