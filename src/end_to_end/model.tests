@@ -8,45 +8,66 @@ import ../main { with_tool }
 import ./helpers { on_book }
 import ./samples { random_script }
 
-// A row of --list or --history without its number: run, system, remedy and so on.
-data ModelRepair { run: Text, system: Text, employee: Text, details: Text }
+// A row of what a scenario prints. Its details are its remedy, amount and override.
+data Reported { run: Text, system: Text, employee: Text, details: Text }
+
+data ModelRepair {
+  reported: Reported,
+  employee: Text,      // the name that it's under now
+  note: Text? = none,  // none while it's open
+}
 
 type ModelBook {
   repairs: List<ModelRepair> = [],
-  notes: List<Text> = [],
-  names: List<Text> = [],  // what each repair is under now
   settled: Set<Text> = Set(),
   scenarios: Map<Text, Text> = Map(),  // the last that was accepted for each run
 }
 
-// Takes a scenario, and its result without a book. Returns false if the ticket has it refused.
+// Takes a scenario, and its result without a book. Returns false if it should be refused.
 fn ModelBook.enter(edit self, run: Str, text: Str, plain: CommandResult) -> Bool {
   if not @settled.has(run) and @scenarios.get(run) is some(last) and not text.starts_with(last) {
     return false
   }
 
-  reported = printed_repairs(run, plain.stdout)
-  had = @repairs.filter(repair => repair.run == run)
+  rows = printed_repairs(run, plain.stdout)
+  had = @repairs.map(repair => repair.reported).filter(row => row.run == run)
   for old_one in had {
-    now = reported.filter(repair => repair.system == old_one.system)
-    if now != had.filter(repair => repair.system == old_one.system) { return false }
+    now = rows.filter(row => row.system == old_one.system)
+    if now != had.filter(row => row.system == old_one.system) { return false }
   }
 
-  if @settled.has(run) and reported.size > had.size { return false }
-  @repairs.append(reported.filter(repair => not had.has(repair)))
-  @notes.grow_to(@repairs.size, "")
-  @names.append(@repairs[@names.size..].map(repair => repair.employee))
+  if @settled.has(run) and rows.size > had.size { return false }
+  added = rows.filter(row => not had.has(row))
+  @repairs.append(added.map(row => ModelRepair { reported: row, employee: row.employee }))
   if plain.exit_code != 3 { @settled.add(run) }
   @scenarios[run] = text
   true
 }
 
-// Returns how many repairs move, which is 0 if the ticket has it refused.
+// Clears the run's open repairs at each system whose report was cleared in this log of events.
+fn ModelBook.clear_as_logged(edit self, run: Str, log: Str) {
+  for edit repair in @repairs {
+    is_cleared = log.contains("clears the report on {repair.reported.system}\n")
+    if is_cleared and repair.reported.run == run and repair.note is none {
+      repair.note = "cleared in the scenario"
+    }
+  }
+}
+
+// Returns false if it should be refused.
+fn ModelBook.clear(edit self, number: Int, note: Str) -> Bool {
+  edit repair = @repairs.get(number - 1) else return false
+  if repair.note is not none { return false }
+  repair.note = note
+  true
+}
+
+// Returns how many repairs move, which is 0 if it should be refused.
 fn ModelBook.rename(edit self, old_name: Str, new_name: Str) -> Int {
   var moved = 0
-  for edit name in @names {
-    if name == old_name and name != new_name {
-      name = new_name
+  for edit repair in @repairs {
+    if repair.employee == old_name and repair.employee != new_name {
+      repair.employee = new_name
       moved += 1
     }
   }
@@ -57,8 +78,9 @@ fn ModelBook.rename(edit self, old_name: Str, new_name: Str) -> Int {
 fn ModelBook.expect_printed(self) {
   var open = List<Text>(), cleared = List<Text>()
   for index, repair in @repairs {
-    row = "{@names[index]}: {index + 1} {repair.run} {repair.system} {repair.details}"
-    if @notes[index] == "" { open.push(row) } else { cleared.push("{row} {@notes[index]}") }
+    reported = repair.reported
+    row = "{repair.employee}: {index + 1} {reported.run} {reported.system} {reported.details}"
+    if repair.note is some(note) { cleared.push("{row} {note}") } else { open.push(row) }
   }
 
   expect printed_rows("--list") == open.sorted()
@@ -66,8 +88,8 @@ fn ModelBook.expect_printed(self) {
 }
 
 // Reads the repairs off what a scenario prints without a book.
-fn printed_repairs(run: Str, output: Str) -> List<ModelRepair> {
-  var found = List<ModelRepair>()
+fn printed_repairs(run: Str, output: Str) -> List<Reported> {
+  var found = List<Reported>()
   for paragraph in output.split_text("\n\n") {
     if not paragraph.starts_with("An operator forced") { continue }
     lines = paragraph.lines()
@@ -75,7 +97,7 @@ fn printed_repairs(run: Str, output: Str) -> List<ModelRepair> {
     at = lines[0].words().list()[5].trim_suffix(",")
     for row in lines[1..].filter(line => not line.contains("no postings")) {
       words = row.words().list()
-      found.push(ModelRepair {
+      found.push(Reported {
         run,
         system: words[0],
         employee: words[1..words.size - 2].join(" "),
@@ -128,10 +150,9 @@ fn rename_at_random(edit model: ModelBook, edit rng: random.Rng) {
 }
 
 fn clear_at_random(edit model: ModelBook, edit rng: random.Rng, note: Str) {
-  index = rng.below(model.notes.size + 1)
-  is_open = model.notes.get(index) == ""
-  expect on_book("--clear {index + 1} --note {note}").exit_code == if is_open { 0 } else { 2 }
-  if is_open { model.notes[index] = note }
+  number = 1 + rng.below(model.repairs.size + 1)
+  is_cleared = model.clear(number, note)
+  expect on_book("--clear {number} --note {note}").exit_code == if is_cleared { 0 } else { 2 }
 }
 
 // Drops a line, swaps it with the next or changes a digit in it. Some slips are harmless.
@@ -162,13 +183,7 @@ test "the book agrees with a model that's kept from the printed lists" (seed: u3
         is_entered = model.enter("m{month}", input, plain)
         run = on_book("--run m{month} --seed {month}", input)
         expect (run.exit_code != 2) == is_entered
-        for index, repair in model.repairs {
-          is_cleared = run.stdout.contains("clears the report on {repair.system}\n")
-          if is_cleared and repair.run == "m{month}" and model.notes[index] == "" {
-            model.notes[index] = "cleared in the scenario"
-          }
-        }
-
+        model.clear_as_logged("m{month}", run.stdout)
         if rng.below(3) == 0 { rename_at_random(edit model, edit rng) }
       }
 
