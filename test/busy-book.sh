@@ -1,6 +1,7 @@
 #!/bin/sh
 # Many copies of $PROGRAM change one book at once, some through a link, and no change is lost.
 set -eu
+. "$(dirname "$0")/helpers.sh"
 
 echo 'system hq;system lyon under hq;post lyon 20 EUR Lea;wait for hq;force lyon abort;recover' |
   tr ';' '\n' > scenario
@@ -16,7 +17,7 @@ done
 wait
 
 "$PROGRAM" --book book --history > out
-[ "$(tail -n 1 out)" = 'Book: 20 open, 20 cleared.' ]
+expect_last_line out 'Book: 20 open, 20 cleared.'
 [ "$(awk '$NF == "note" $1' out | wc -l)" -eq 20 ]
 
 # Each repair is renamed once, by whichever rename comes first after it was entered.
@@ -26,8 +27,8 @@ for n in $(seq 20); do
 done
 wait
 
-{ "$PROGRAM" --book book --list || [ $? = 1 ]; "$PROGRAM" --book book --history; } > out
-[ "$(tail -n 1 out)" = 'Book: 40 open, 20 cleared.' ]
+{ expect_exit 1 "$PROGRAM" --book book --list; "$PROGRAM" --book book --history; } > out
+expect_last_line out 'Book: 40 open, 20 cleared.'
 for n in $(seq 20); do
   rows=$(awk -v name="Lea$n" '/^[^ ]/ { under = $0 } /forced at/ && under == name' out | wc -l)
   if [ "$rows" -eq 0 ]; then

@@ -2,15 +2,14 @@
 # Puts a book of 200,000 repairs through each command of the built program, $PROGRAM. They belong
 # to one employee, and then to one each. No command should take much over a second.
 set -eu
+. "$(dirname "$0")/helpers.sh"
 
 # Runs a command on the book, and checks its exit code and its last line.
 expect_ending() {
-  expected="$1 $2"
+  exit_code=$1 ending=$2
   shift 2
-  code=0
-  timeout 20 "$PROGRAM" --book book "$@" > out || code=$?
-  got="$code $(tail -n 1 out)"
-  [ "$got" = "$expected" ] || { echo "$1: expected '$expected', but got '$got'"; exit 1; }
+  expect_exit "$exit_code" timeout 20 "$PROGRAM" --book book "$@" > out
+  expect_last_line out "$ending"
 }
 
 overlapping=$(awk 'BEGIN { for (n = 5000; n > 1; n--) printf "%d-150000,", n; print 1 }')

@@ -2,6 +2,7 @@
 # Plays a large firm through the built program, $PROGRAM: 100 countries with 100 subsystems each,
 # and 200,000 postings. Every other country is forced the wrong way, on a bad network.
 set -eu
+. "$(dirname "$0")/helpers.sh"
 
 awk 'BEGIN {
   print "system hq"
@@ -18,9 +19,7 @@ awk 'BEGIN {
   print "lose 20%\ndelay 20%\nduplicate 20%\nwait 200\nrecover"
 }' > scenario
 
-code=0
-"$PROGRAM" scenario > out || code=$?
-[ "$code" = 1 ]
+expect_exit 1 "$PROGRAM" scenario > out
 awk '$1 == "post" && $2 ~ /[02468]-/ { print $2, $5, $3, $4 }' scenario | sort > expected
 awk '$4 == "EUR" { print $1, $2, $3, $4 }' out | sort | cmp - expected
-[ "$(tail -n 1 out)" = 'Postings to repair: 100000. Open reports: 5050. Cleared: 0.' ]
+expect_last_line out 'Postings to repair: 100000. Open reports: 5050. Cleared: 0.'

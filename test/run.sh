@@ -1,22 +1,7 @@
 #!/bin/sh
 # Tests the output and exit codes of the built program, $PROGRAM. It runs in an empty folder.
 set -eu
-
-# Runs a command, saves what it prints in the files out and err, and checks its exit code.
-expect_exit() {
-  expected_code=$1
-  shift
-  code=0
-  "$@" > out 2> err || code=$?
-  if [ "$code" != "$expected_code" ]; then
-    echo "$*: expected exit code $expected_code, but got $code: $(cat err)"
-    exit 1
-  fi
-}
-
-expect_text() {
-  grep -qF -- "$2" "$1" || { echo "expected '$2' in $1, but got: $(tail "$1")"; exit 1; }
-}
+. "$(dirname "$0")/helpers.sh"
 
 cat > scenario <<END
 system hq
@@ -27,11 +12,11 @@ cut france
 force france abort
 recover
 END
-expect_exit 1 "$PROGRAM" scenario
+expect_exit 1 "$PROGRAM" scenario > out
 expect_text out 'france  Amélie Roux  3100.00  EUR'
 
 echo 'clear france' >> scenario
-expect_exit 0 "$PROGRAM" - < scenario
+expect_exit 0 "$PROGRAM" - < scenario > out
 expect_text out 'Postings to repair: 0. Open reports: 0. Cleared: 1.'
 
 printf 'system \377\n' > binary
@@ -42,7 +27,7 @@ expect_exit 2 "$PROGRAM" --book book --run "$(printf 'M\344rz')" scenario
 expect_text err "--run isn't UTF-8"
 [ ! -e book ]
 
-expect_exit 0 "$PROGRAM" --help
+expect_exit 0 "$PROGRAM" --help > out
 expect_text out usage
 
 mkfifo pipe
