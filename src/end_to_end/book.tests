@@ -4,6 +4,8 @@ import ../main { with_tool }
 import ./helpers { expect_book_refusal, on_book, printing }
 import ./samples { february, february_settled, firm, january, storm }
 
+const current_layout: [u8] = embed "../../test/book/current-layout.book"
+
 test "a book is kept over two months" with scenarios {
   with_tool(() => {
     expect on_book("--run 2027-01", january) == printing("january", 1)
@@ -179,5 +181,16 @@ test "a missing book is refused, and so is a file that isn't a whole one" with s
       expect_book_refusal("--run feb", "isn't a whole")
       for command in commands { expect_book_refusal("{command}", "isn't a whole") }
     }
+  })
+}
+
+// The book has a settled run, an unsettled one, notes and corrected names.
+test "the form in which a book is saved doesn't change by accident" with scenarios {
+  with_tool(() => {
+    _ = on_book("--run 2027-01", january)
+    _ = on_book("--run 2027-02", february)
+    _ = on_book("--clear 1,4 --note paid")
+    _ = on_book("--rename 'Luc Martin' --to Luc")
+    expect read_file_bytes("book") == current_layout
   })
 }

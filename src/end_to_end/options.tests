@@ -1,5 +1,5 @@
 // Command lines that are refused.
-import server/scenarios { run_command }
+import server/scenarios { run_command, write_file }
 import ../main { with_tool }
 import ./helpers { expect_book_refusal, expect_refusal, on_book }
 import ./samples { january, storm }
@@ -67,5 +67,30 @@ test "each option that --help lists is refused if it's given twice with a book" 
 
     expect run_command("--trace --seed 2 --trace --seed 3", storm)
       == run_command("--trace --seed 3", storm)
+  })
+}
+
+// The cases are in the order of the checks, and each also has a fault that's found later.
+test "of two faults in a command, the same one is always reported" with scenarios {
+  cases: List<(Text, Text)> = [
+    ("--book book --list --list --run 'a b'", "--list was given twice"),
+    ("--run 'a b' --clear 1", "a run's name has to be one word"),
+    ("--clear x --note ''", "the note has to be one line"),
+    ("--clear x --note paid --rename Luc", "'x' isn't a repair's number"),
+    ("--rename Luc --list", "--rename needs --to"),
+    ("--list --history", "need --book"),
+    ("--book book --list --history --trace", "--book needs exactly one"),
+    ("--book book --list missing.txt", "only --run takes"),
+    ("--book damaged --run feb missing.txt", "no such file"),
+    ("--book damaged --run \u{200b}", "isn't a whole repair book"),
+    ("--book book --run \u{200b}", "the value of --run has nothing visible"),
+    ("--book nowhere/book --run feb", "line 2: an employee's name can't have #"),
+  ]
+
+  with_tool(() => {
+    write_file("damaged", "")
+    for (arguments, reason) in cases {
+      expect_refusal(arguments, reason, "system hq\npost hq 1 EUR Ana # pension")
+    }
   })
 }
