@@ -4,6 +4,7 @@ import ./messages { Decision }
 import ./payroll { Posting }
 import ./plays { Play }
 import ./ranges { Range, covers, numbers_in }
+import ./refusals { refuse }
 
 // Systems go by name, since their positions may differ from one scenario to the next.
 pub data Repair { run: Text, system: Text, forced: Decision, forced_at: Text, posting: Posting }
@@ -16,9 +17,6 @@ pub data Run {
   repairs: List<Repair>,
   cleared_systems: Set<Text>,
 } where repairs.all(repair => repair.run == name)
-
-// Why a command is refused.
-pub data Refusal { reason: Text }
 
 pub type Book {
   // Whether each run has settled, in the order in which they were entered.
@@ -340,5 +338,3 @@ pub fn Book.rename(edit self, old_name: Str, new_name: Str) -> Int {
 
   numbers.size
 }
-
-pub fn refuse(take reason: Text) -> never { fail Refusal { reason } }

@@ -1,3 +1,5 @@
+import ./refusals { Refusal }
+
 fn waiting(waits: [Size]) -> Play {
   Play { seed: 1, systems: [], steps: waits.map(ticks => :wait(ticks)) }
 }

@@ -3,7 +3,8 @@
 import bytes
 import crc
 import io
-import ./book { Book, refuse }
+import ./book { Book }
+import ./refusals { Refusal, refuse }
 
 pub data NotSaved { cause: io.Error }
 
@@ -23,7 +24,7 @@ fn contents_of(path: Path) -> List<u8>? {
 pub fn update<T>(
   path: Path,
   may_create: Bool,
-  change: pure fn(edit Book) -> T fails book.Refusal,
+  change: pure fn(edit Book) -> T fails Refusal,
 ) -> (Book, T) {
   var changed: (Book, T)? = none
   io.update(path, saved => {

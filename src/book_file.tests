@@ -1,5 +1,5 @@
 import system { FakeDisk }
-import ./book { Refusal, Repair, Run }
+import ./book { Repair, Run }
 import ./payroll { Posting }
 import ./plays { Play }
 

@@ -10,15 +10,16 @@ import cli
 import io
 import printf
 import system
-import ./book { Book, Refusal, refuse }
+import ./book { Book }
 import ./book_file { NotSaved }
 import ./book_view
 import ./cluster { Cluster, is_cleared }
 import ./payroll { SystemId, root }
 import ./plays { Play }
 import ./ranges { Range }
+import ./refusals { Refusal, refuse }
 import ./repairs { ended_wrongly }
-import ./scenario { Mistake, Scenario }
+import ./scenario { Scenario }
 import ./simulation
 import ./typed
 
@@ -170,11 +171,7 @@ fn book_commands(options: Options) -> List<BookCommand> {
 fn read_scenario(options: Options) -> Scenario {
   input = io.reader_or_stdin(options.file?.path()).read_all() catch e { refuse("{e}") }
   text = input.utf8() else refuse("the scenario isn't UTF-8")
-  scenario.parse(text) catch e { refuse_line(e) }
-}
-
-fn refuse_line(mistake: Mistake) -> never {
-  refuse("line {mistake.line_number}: {mistake.problem}")
+  scenario.parse(text)
 }
 
 fn carry_out(options: Options) -> u8 {
@@ -186,7 +183,7 @@ fn carry_out(options: Options) -> u8 {
     }
 
     parsed = read_scenario(options)
-    if parsed.bad_name is some(mistake) { refuse_line(mistake) }
+    if parsed.bad_name is some(refusal) { fail refusal }
     played = simulation.play(parsed, seed, options.trace)
     return finish(played.transcript, exit_for(played.cluster))
   }
@@ -209,7 +206,7 @@ fn carry_out(options: Options) -> u8 {
         // Older builds took these names, so they mustn't stop a replay.
         if not latest.runs.has(name) {
           _ = typed.readable(name, "--run")
-          if parsed.bad_name is some(mistake) { refuse_line(mistake) }
+          if parsed.bad_name is some(refusal) { fail refusal }
         }
 
         latest.enter(run)

@@ -1,5 +1,5 @@
 // Repairs' numbers as a clerk writes them, such as 1,4-6.
-import ./book { refuse }
+import ./refusals { refuse }
 
 pub data Range { first: Int, last: Int } where 0 <= first <= last
 

@@ -1,4 +1,4 @@
-import ./book { Refusal }
+import ./refusals { Refusal }
 
 test "a number that's given twice counts once" {
   expect numbers_in(parse("1,4-6,5")) == [1, 4, 5, 6]

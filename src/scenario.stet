@@ -4,6 +4,7 @@ import unicode
 import ./amounts { is_amount }
 import ./messages { Decision }
 import ./payroll { Posting, SystemId, Tree, root }
+import ./refusals { Refusal, refuse }
 
 // Something that's done to one system, or to the link above it.
 pub type Action = cut | reconnect | crash | restart | reject | clear | force(Decision)
@@ -27,18 +28,14 @@ pub data Scenario {
   steps: List<Step>,
   // The first mistake in an employee's name. It's left to the caller, since older builds took such
   // names, and the runs that they entered can still be replayed.
-  bad_name: Mistake?,
+  bad_name: Refusal?,
 }
-
-pub data Mistake { line_number: Int, problem: Text }
-
-type Problem { text: Text }
 
 type Parser {
   tree: Tree? = none,
   ids: Map<Text, SystemId> = Map(),
   steps: List<Step> = [],
-  bad_name: Mistake? = none,
+  bad_name: Refusal? = none,
 }
 
 // How each kind of line is written, by its first word.
@@ -64,15 +61,17 @@ const usages: Map<Text, Text> = Map.of_pairs([
 pub fn parse(text: Str) -> Scenario {
   var parser = Parser {}
   for index, line in text.trim_prefix("\u{feff}").lines() {
-    parser.read_line(line, index + 1) catch problem {
-      fail Mistake { line_number: index + 1, problem: problem.text }
-    }
+    parser.read_line(line, index + 1) catch e { fail at_line(index + 1, e.reason) }
   }
 
-  Parser { tree: some(tree), steps, bad_name, .. } = take parser
-    else fail Mistake { line_number: 1, problem: "a scenario needs at least one system" }
+  Parser { tree: some(tree), steps, bad_name, .. } =
+    take parser else fail at_line(1, "a scenario needs at least one system")
 
   Scenario { tree, steps, bad_name }
+}
+
+fn at_line(line_number: Int, problem: Str) -> Refusal {
+  Refusal { reason: "line {line_number}: {problem}" }
 }
 
 fn Parser.read_line(edit self, line: Str, line_number: Int) {
@@ -86,7 +85,7 @@ fn Parser.read_line(edit self, line: Str, line_number: Int) {
     ["post", system, amount, currency, _, ..] => {
       @add_posting(@find(system), parse_posting(amount, currency, words[4..].join(" ")))
       if @bad_name is none and problem_with_name(words[4..]) is some(problem) {
-        @bad_name = Mistake { line_number, problem }
+        @bad_name = at_line(line_number, problem)
       }
     }
     else => @steps.push(@parse_step(words))
@@ -197,5 +196,3 @@ fn parse_percent(word: Str) -> Percent {
 pub fn is_line_break(char: Char) -> Bool {
   char is '\n' | '\r' | '\u{b}' | '\u{c}' | '\u{85}' | '\u{2028}' | '\u{2029}'
 }
-
-fn refuse(take text: Text) -> never { fail Problem { text } }

@@ -2,7 +2,8 @@
 // `system.decode_file_name` gives, which escapes any bytes that aren't UTF-8, and a few characters.
 import system
 import unicode
-import ./book { Book, refuse }
+import ./book { Book }
+import ./refusals { refuse }
 import ./scenario { is_line_break }
 
 // The employee whom --rename means. Any name in the book will do, however odd it is.
