@@ -14,6 +14,7 @@ import ./book { Book }
 import ./book_file { NotSaved }
 import ./book_view
 import ./cluster { Cluster, is_cleared }
+import ./names
 import ./payroll { SystemId, root }
 import ./plays { Play }
 import ./ranges { Range }
@@ -21,7 +22,6 @@ import ./refusals { Refusal, refuse }
 import ./repairs { ended_wrongly }
 import ./scenario { Scenario }
 import ./simulation
-import ./typed
 
 // Simulates a payroll run over a tree of systems, and lists the postings that need repair.
 data Options {
@@ -141,18 +141,11 @@ fn repeated_flag() -> Text? {
 
 fn book_commands(options: Options) -> List<BookCommand> {
   var commands = List<BookCommand>()
-  if options.run is some(name) {
-    if name.is_empty() or name.chars.any(char => char.is_space()) {
-      refuse("a run's name has to be one word, and '{name}' isn't")
-    }
-
-    commands.push(:run(name))
-  }
-
+  if options.run is some(name) { commands.push(:run(names.run_name(name))) }
   if options.list { commands.push(:list) }
   if options.history { commands.push(:history) }
   if options.clear is some(numbers) {
-    note = typed.note(options.note else refuse("--clear needs --note"))
+    note = names.note(options.note else refuse("--clear needs --note"))
     commands.push(:clear(ranges.parse(numbers), note))
   } else if options.note is not none {
     refuse("--note needs --clear")
@@ -160,7 +153,7 @@ fn book_commands(options: Options) -> List<BookCommand> {
 
   if options.rename is some(old_name) {
     new_name = options.to else refuse("--rename needs --to")
-    commands.push(:rename(old_name, typed.new_name(new_name)))
+    commands.push(:rename(old_name, names.new_name(new_name)))
   } else if options.to is not none {
     refuse("--to needs --rename")
   }
@@ -205,7 +198,7 @@ fn carry_out(options: Options) -> u8 {
       (saved, _) = book_file.update(path, may_create: true, (edit latest) => {
         // Older builds took these names, so they mustn't stop a replay.
         if not latest.runs.has(name) {
-          _ = typed.readable(name, "--run")
+          names.refuse_unreadable_run(name)
           if parsed.bad_name is some(refusal) { fail refusal }
         }
 
@@ -229,7 +222,7 @@ fn carry_out(options: Options) -> u8 {
     }
     :rename(old_name, new_name) => {
       (saved, renamed) = book_file.update(path, may_create: false, (edit latest) => {
-        latest.rename(typed.old_name(latest, old_name), new_name)
+        latest.rename(names.old_name(old_name, latest.employees()), new_name)
       })
 
       finish(book_view.with_ending(["Repairs renamed: {renamed}."], saved), :clean)

@@ -3,6 +3,7 @@
 import unicode
 import ./amounts { is_amount }
 import ./messages { Decision }
+import ./names { is_line_break }
 import ./payroll { Posting, SystemId, Tree, root }
 import ./refusals { Refusal, refuse }
 
@@ -83,8 +84,8 @@ fn Parser.read_line(edit self, line: Str, line_number: Int) {
     ["system", name] => @add_root(name)
     ["system", name, "under", parent] => @add_subsystem(name, @find(parent))
     ["post", system, amount, currency, _, ..] => {
-      @add_posting(@find(system), parse_posting(amount, currency, words[4..].join(" ")))
-      if @bad_name is none and problem_with_name(words[4..]) is some(problem) {
+      @add_posting(@find(system), parse_posting(amount, currency, names.employee(words[4..])))
+      if @bad_name is none and names.problem_with_employee(words[4..]) is some(problem) {
         @bad_name = at_line(line_number, problem)
       }
     }
@@ -171,15 +172,6 @@ fn parse_posting(amount: Str, currency: Str, take employee: Text) -> Posting {
   Posting { employee, amount, currency }
 }
 
-fn problem_with_name(words: [Str]) -> Text? {
-  if words.has("#") {
-    return "an employee's name can't have # as a word, so put a comment on its own line"
-  }
-
-  if words.any(word => word.has(0)) { return "an employee's name can't have a NUL" }
-  none
-}
-
 fn parse_ticks(word: Str) -> Size {
   if word.to_int() is some(number) and Size.of(number) is some(ticks) { return ticks }
   refuse("'{word}' isn't a number of ticks")
@@ -191,8 +183,4 @@ fn parse_percent(word: Str) -> Percent {
   }
 
   refuse("'{word}' isn't a share from 0% to 100%")
-}
-
-pub fn is_line_break(char: Char) -> Bool {
-  char is '\n' | '\r' | '\u{b}' | '\u{c}' | '\u{85}' | '\u{2028}' | '\u{2029}'
 }
