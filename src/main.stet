@@ -1,19 +1,14 @@
-// forced-commit [--seed N] [--trace] [FILE] [--book FILE --run NAME]
-// forced-commit --book FILE --list
-// forced-commit --book FILE --clear NUMBERS --note TEXT
-// forced-commit --book FILE --history
-// forced-commit --book FILE --rename OLD --to NEW
-//
 // Plays a scenario, and prints what happened and which postings need repair. A book keeps those
 // repairs from one command to the next.
 import cli
 import io
 import printf
 import system
-import ./book { Book }
+import ./book { Book, Run }
 import ./book_file { NotSaved }
 import ./book_view
 import ./cluster { Cluster, is_cleared }
+import ./command_line { Command, Entry, PlayOptions, read_options }
 import ./names
 import ./payroll { SystemId, root }
 import ./plays { Play }
@@ -22,37 +17,6 @@ import ./refusals { Refusal, refuse }
 import ./repairs { ended_wrongly }
 import ./scenario { Scenario }
 import ./simulation
-
-// Simulates a payroll run over a tree of systems, and lists the postings that need repair.
-data Options {
-  file: cli.FileOrDash?,  // the scenario, or else it's read from standard input
-  seed: Int?,             // chooses the random faults (1 by default)
-  trace: Bool,            // also print every message
-  book: cli.File?,        // the repair book
-  run: Text?,             // play the scenario, and enter its repairs in the book
-  list: Bool,             // show the book's open repairs
-  clear: Text?,           // clear these repairs, such as 1,4-6
-  note: Text?,            // why they're cleared
-  history: Bool,          // show the book's cleared repairs
-  rename: Text?,          // correct this employee's name in the book
-  to: Text?,              // the right name
-}
-
-Options is cli.Cli {
-  file as "FILE",
-  run as "--run NAME",
-  clear as "--clear NUMBERS",
-  note as "--note TEXT",
-  rename as "--rename OLD",
-  to as "--to NEW"
-}
-
-type BookCommand =
-  | run(name: Text)
-  | list
-  | clear(List<Range>, note: Text)
-  | history
-  | rename(old_name: Text, new_name: Text)
 
 table Exit    | code: u8 {
   clean       | 0
@@ -113,120 +77,75 @@ fn finish(lines: [Text], exit: Exit) -> u8 {
   exit.code
 }
 
-fn read_options() -> Options {
-  options = cli.read<Options>("forced-commit")
-  if options.book is none { return options }
-
-  // Otherwise the last would win, and a clerk might think that both had been carried out.
-  _ = cli.read<Options>("forced-commit", reject_repeats: true)
-  if repeated_flag() is some(flag) {
-    fail cli.invalid("forced-commit", "{system.unquoted_line(flag)} was given twice")
-  }
-
-  options
+fn finish_with_ending(take lines: List<Text>, kept: Book, exit: Exit) -> u8 {
+  finish(book_view.with_ending(lines, kept), exit)
 }
 
-// `reject_repeats` only covers the options that have values. A value can't pass for a flag here,
-// since one that looks like a flag has to be joined to its option.
-fn repeated_flag() -> Text? {
-  var flags = Set<Text>()
-  for argument in Env.args() {
-    if argument == "--" { break }
-    if flags.has(argument) { return copy Str(argument) }
-    if argument.starts_with("--") { flags.add(argument) }
-  }
-
-  none
-}
-
-fn book_commands(options: Options) -> List<BookCommand> {
-  var commands = List<BookCommand>()
-  if options.run is some(name) { commands.push(:run(names.run_name(name))) }
-  if options.list { commands.push(:list) }
-  if options.history { commands.push(:history) }
-  if options.clear is some(numbers) {
-    note = names.note(options.note else refuse("--clear needs --note"))
-    commands.push(:clear(ranges.parse(numbers), note))
-  } else if options.note is not none {
-    refuse("--note needs --clear")
-  }
-
-  if options.rename is some(old_name) {
-    new_name = options.to else refuse("--rename needs --to")
-    commands.push(:rename(old_name, names.new_name(new_name)))
-  } else if options.to is not none {
-    refuse("--to needs --rename")
-  }
-
-  commands
-}
-
-fn read_scenario(options: Options) -> Scenario {
-  input = io.reader_or_stdin(options.file?.path()).read_all() catch e { refuse("{e}") }
+fn read_scenario(file: Path?) -> Scenario {
+  input = io.reader_or_stdin(file).read_all() catch e { refuse("{e}") }
   text = input.utf8() else refuse("the scenario isn't UTF-8")
   scenario.parse(text)
 }
 
-fn carry_out(options: Options) -> u8 {
-  commands = book_commands(options)
-  seed = options.seed else 1
-  path = options.book?.path() else {
-    if not commands.is_empty() {
-      refuse("--run, --list, --clear, --history and --rename need --book")
-    }
+// Every play has to pass this, apart from a replay of a run that's in the book. Older builds took
+// these names, and the runs that they entered can still be finished.
+fn refuse_bad_names(parsed: Scenario, run_name: Str?) {
+  if run_name is some(name) { names.refuse_unreadable_run(name) }
+  if parsed.bad_name is some(refusal) { fail refusal }
+}
 
-    parsed = read_scenario(options)
-    if parsed.bad_name is some(refusal) { fail refusal }
-    played = simulation.play(parsed, seed, options.trace)
-    return finish(played.transcript, exit_for(played.cluster))
-  }
+fn play_scenario(options: PlayOptions, entry: Entry?) -> u8 {
+  parsed = read_scenario(options.file)
+  if entry is none { refuse_bad_names(parsed, run_name: none) }
+  played = simulation.play(parsed, options.seed, options.is_traced)
+  target = entry else return finish(played.transcript, exit_for(played.cluster))
+  run = repairs.for_book(played.cluster, target.run, Play(parsed, options.seed))
+  saved = enter_run(target.book, run, parsed)
+  finish_with_ending(played.transcript, saved, exit_for(played.cluster))
+}
 
-  [command] = commands else {
-    refuse("--book needs exactly one of --run, --list, --clear, --history and --rename")
-  }
+// A book that can't be read is refused first. Then a new run may be refused for its names, or a
+// replay for what it changes.
+fn enter_run(path: Path, run: Run, parsed: Scenario) -> Book {
+  (saved, _) = book_file.update(path, may_create: true, (edit latest) => {
+    if not latest.runs.has(run.name) { refuse_bad_names(parsed, run.name) }
+    latest.enter(run)
+  })
 
-  is_for_scenario = options.file is not none or options.seed is not none or options.trace
-  if is_for_scenario and command is not :run(_) {
-    refuse("only --run takes a scenario, --seed or --trace")
-  }
+  saved
+}
 
+fn show_list(path: Path) -> u8 {
+  kept = book_file.read(path)
+  finish_with_ending(book_view.list(kept), kept, exit_for_list(kept))
+}
+
+fn clear_repairs(path: Path, chosen: [Range], note: Str) -> u8 {
+  (saved, _) =
+    book_file.update(path, may_create: false, (edit latest) => latest.clear(chosen, note))
+  finish_with_ending([], saved, :clean)
+}
+
+fn show_history(path: Path) -> u8 {
+  kept = book_file.read(path)
+  finish_with_ending(book_view.history(kept), kept, :clean)
+}
+
+fn rename_employee(path: Path, old_argument: Str, new_name: Str) -> u8 {
+  (saved, renamed) = book_file.update(path, may_create: false, (edit latest) => {
+    latest.rename(names.old_name(old_argument, latest.employees()), new_name)
+  })
+
+  finish_with_ending(["Repairs renamed: {renamed}."], saved, :clean)
+}
+
+fn carry_out(command: Command) -> u8 {
   match command {
-    :run(name) => {
-      parsed = read_scenario(options)
-      played = simulation.play(parsed, seed, options.trace)
-      run = repairs.for_book(played.cluster, name, Play(parsed, seed))
-      (saved, _) = book_file.update(path, may_create: true, (edit latest) => {
-        // Older builds took these names, so they mustn't stop a replay.
-        if not latest.runs.has(name) {
-          names.refuse_unreadable_run(name)
-          if parsed.bad_name is some(refusal) { fail refusal }
-        }
-
-        latest.enter(run)
-      })
-
-      finish(book_view.with_ending(played.transcript, saved), exit_for(played.cluster))
-    }
-    :list => {
-      kept = book_file.read(path)
-      finish(book_view.with_ending(book_view.list(kept), kept), exit_for_list(kept))
-    }
-    :clear(chosen, note) => {
-      (saved, _) =
-        book_file.update(path, may_create: false, (edit latest) => latest.clear(chosen, note))
-      finish(book_view.with_ending([], saved), :clean)
-    }
-    :history => {
-      kept = book_file.read(path)
-      finish(book_view.with_ending(book_view.history(kept), kept), :clean)
-    }
-    :rename(old_name, new_name) => {
-      (saved, renamed) = book_file.update(path, may_create: false, (edit latest) => {
-        latest.rename(names.old_name(old_name, latest.employees()), new_name)
-      })
-
-      finish(book_view.with_ending(["Repairs renamed: {renamed}."], saved), :clean)
-    }
+    :play(options, entry) => play_scenario(options, entry)
+    :list(path) => show_list(path)
+    :clear(path, chosen, note) => clear_repairs(path, chosen, note)
+    :history(path) => show_history(path)
+    :rename(path, old_argument, new_name) => rename_employee(path, old_argument, new_name)
   }
 }
 
@@ -278,7 +197,7 @@ fn main() -> u8 {
   claim before repairs.for_book(_, _, play) { last Play.new returned made and play == made }
 
   options = read_options() catch e { return cli.report(e) }
-  carry_out(options) catch e {
+  carry_out(options.command()) catch e {
     match e {
       Refusal { reason } => {
         io.report(Exit.bad_input.code, "forced-commit: {system.unquoted_line(reason)}")
