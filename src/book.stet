@@ -18,9 +18,13 @@ pub data Run {
   cleared_systems: Set<Text>,
 } where repairs.all(repair => repair.run == name)
 
+// An unsettled run has no last play if it was entered by an older build, which didn't keep one.
+pub type RunState = not_entered | unsettled(last_play: read Play?) | settled
+
+// These fields are what's saved. A run's state is spread over two of them, and `state_of` reads it.
 pub type Book {
   // Whether each run has settled, in the order in which they were entered.
-  pub readonly runs: Map<Text, Bool>,
+  runs: Map<Text, Bool>,
   // A repair's number is its position here, from 1.
   pub readonly repairs: List<Repair>,
   // The note of each cleared repair, by its number.
@@ -28,7 +32,7 @@ pub type Book {
   // The employee of each renamed repair, by its number. Its posting keeps the name that was
   // reported, since that's what a replay is compared with.
   corrected_names: Map<Int, Text> = Map(),
-  // The last accepted play of each run that hasn't settled. Older builds didn't keep these.
+  // The last accepted play of each run that hasn't settled.
   last_plays: Map<Text, Play> = Map(),
 }
   // Otherwise a new repair could start out cleared or renamed.
@@ -37,16 +41,20 @@ pub type Book {
   claim every name, _ in @last_plays { @runs.get(name) == false }
   claim every method { is_later(old self, self) }
 
+spec fn has_settled(book: Book, run: Str) -> Bool { book.runs.get(run) == true }
+
+pub spec fn is_unsettled(book: Book, run: Str) -> Bool { book.runs.get(run) == false }
+
 // Each repair has kept its number, each cleared one its note, and each settled run is still
 // settled. An unsettled run's play has only been continued.
 pub spec fn is_later(was: Book, now: Book) -> Bool {
   was.repairs.is_prefix_of(now.repairs)
     and (every number, note in was.notes { now.notes.get(number) == note })
     and (every name, is_settled in was.runs {
-      now.runs.get(name) == true or now.runs.get(name) == is_settled
+      has_settled(now, name) or (not is_settled and is_unsettled(now, name))
     })
     and (every name, play in was.last_plays {
-      now.runs.get(name) == true
+      has_settled(now, name)
         or (now.last_plays.get(name) is some(last) and plays.continues(play, last))
     })
 }
@@ -67,12 +75,27 @@ spec fn continues_last_play(book: Book, run: Run) -> Bool {
 spec fn agrees_at(book: Book, run: Run, system: Text) -> Bool {
   entered = repairs_at(book.repairs, run.name, system)
   entered == repairs_at(run.repairs, run.name, system)
-    or (entered.is_empty() and book.runs.get(run.name) != true)
+    or (entered.is_empty() and not has_settled(book, run.name))
 }
 
 pub Book is Bytes { is_saved = true }
 
 pub fn Book.new() -> Book { Book { runs: Map(), repairs: [], notes: Map() } }
+
+pub fn Book.state_of(self, run: Str) -> RunState {
+  claim (result is :settled) == has_settled(self, run)
+  claim (result is :unsettled(_)) == is_unsettled(self, run)
+
+  is_settled = @runs.get(run) else return :not_entered
+  if is_settled { :settled } else { :unsettled(@last_plays.get(run)) }
+}
+
+// In the order in which they were first entered.
+pub fn Book.unsettled_runs(self) -> List<Text> {
+  claim every run: Text { result.has(run) == is_unsettled(self, run) }
+
+  @runs.keys().filter(run => @state_of(run) is :unsettled(_))
+}
 
 pub fn Book.repair(self, number: Int) -> read Repair { @repairs[number - 1] }
 
@@ -121,7 +144,7 @@ pub fn Book.enter(edit self, run: Run) {
       if name != run.name {
         @last_plays.get(name) == (old @last_plays).get(name)
       } else {
-        @runs.get(name) == true or @last_plays.get(name) == run.play
+        has_settled(self, name) or @last_plays.get(name) == run.play
       }
     }
   }
@@ -148,25 +171,38 @@ pub fn Book.enter(edit self, run: Run) {
     }
   }
 
-  if @last_plays.get(run.name) is some(last) and plays.difference(last, run.play) is some(change) {
+  added = @judge(run)
+  @record_state(run)
+  @repairs.append(added)
+  @clear_as_in_scenario(run)
+}
+
+// Returns the repairs that this play adds, or refuses it if it would rewrite its run.
+fn Book.judge(self, run: Run) -> List<Repair> {
+  state = @state_of(run.name)
+  if state is :unsettled(some(last)) and plays.difference(last, run.play) is some(change) {
     refuse("run {run.name} was entered with {change}")
   }
 
   added = @new_repairs(run)
-  had_settled = @runs.get(run.name) == true
-  if had_settled and added.first() is some(repair) {
+  if state is :settled and added.first() is some(repair) {
     prove not agrees_at(self, run, repair.system)
     refuse("run {run.name} had settled, but would now gain repairs at {repair.system}")
   }
 
-  @runs[run.name] = had_settled or run.is_settled
-  if had_settled or run.is_settled {
-    _ = @last_plays.swap_remove(run.name)
-  } else {
-    @last_plays[run.name] = run.play
-  }
+  added
+}
 
-  @repairs.append(added)
+// A run that has settled stays settled, even if a replay of it stops early.
+fn Book.record_state(edit self, run: Run) {
+  proved require continues_last_play(self, run)
+
+  is_settled = run.is_settled or @state_of(run.name) is :settled
+  @runs[run.name] = is_settled
+  if is_settled { _ = @last_plays.swap_remove(run.name) } else { @last_plays[run.name] = run.play }
+}
+
+fn Book.clear_as_in_scenario(edit self, run: Run) {
   for index, repair in @repairs {
     invariant every number: Int {
       if 1 <= number <= index

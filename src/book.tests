@@ -71,12 +71,23 @@ test "a replay has to continue its own run's last accepted play, until the run h
   book.enter(Run { ..run, play: waiting([5]) })
 }
 
+test "a run keeps its last play only while it's unsettled" {
+  var book = Book()
+  expect book.state_of("jan") is :not_entered
+  run = Run { ..run_of("jan", ""), play: waiting([1]) }
+  book.enter(run)
+  expect book.state_of("jan") is :unsettled(some(last)) and last == run.play
+  expect book.unsettled_runs() == ["jan"]
+  book.enter(Run { ..run, is_settled: true })
+  expect book.state_of("jan") is :settled and book.unsettled_runs().is_empty()
+}
+
 test "a settled run stays settled, and gains no repairs" {
   var book = Book()
   postings = each("", "lyon")
   book.enter(run_of("jan", postings, is_settled: true))
   book.enter(run_of("jan", postings, is_settled: false))
-  expect book.runs["jan"]
+  expect book.state_of("jan") is :settled
   expect book.enter(run_of("jan", "{postings} paris")) fails Refusal {
     reason: "run jan had settled, but would now gain repairs at paris",
   }

@@ -26,10 +26,7 @@ pub fn with_ending(take lines: List<Text>, book: Book) -> List<Text> {
   claim (old lines).is_prefix_of(result)
 
   if not lines.is_empty() { lines.push("") }
-  for name, is_settled in book.runs {
-    if not is_settled { lines.push("Run {name} hasn't settled, so more may come.") }
-  }
-
+  for name in book.unsettled_runs() { lines.push("Run {name} hasn't settled, so more may come.") }
   lines.push("Book: {book.open_numbers().size} open, {book.cleared_numbers().size} cleared.")
   lines
 }

@@ -52,11 +52,11 @@ fn exit_for(cluster: Cluster) -> Exit {
 }
 
 fn exit_for_list(kept: Book) -> Exit {
-  spec has_unsettled = any name: Text { kept.runs.get(name) == false }
+  spec has_unsettled = any name: Text { book.is_unsettled(kept, name) }
   spec has_open = any number: Int { book.is_open(kept, number) }
   claim result.code == if has_unsettled { 3 } else if has_open { 1 } else { 0 }
 
-  if kept.runs.values().has(false) { return :unsettled }
+  if not kept.unsettled_runs().is_empty() { return :unsettled }
   if kept.open_numbers().is_empty() { :clean } else { :has_report }
 }
 
@@ -108,7 +108,7 @@ fn play_scenario(options: PlayOptions, entry: Entry?) -> u8 {
 // replay for what it changes.
 fn enter_run(path: Path, run: Run, parsed: Scenario) -> Book {
   (saved, _) = book_file.update(path, may_create: true, (edit latest) => {
-    if not latest.runs.has(run.name) { refuse_bad_names(parsed, run.name) }
+    if latest.state_of(run.name) is :not_entered { refuse_bad_names(parsed, run.name) }
     latest.enter(run)
   })
 
