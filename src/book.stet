@@ -1,22 +1,9 @@
 // The repair book: the postings that ended the wrong way in each run, and which have been cleared.
 import bytes { Bytes }
-import ./messages { Decision }
-import ./payroll { Posting }
 import ./plays { Play }
 import ./ranges { Range, covers, numbers_in }
 import ./refusals { refuse }
-
-// Systems go by name, since their positions may differ from one scenario to the next.
-pub data Repair { run: Text, system: Text, forced: Decision, forced_at: Text, posting: Posting }
-
-// One play of a run, and what had reached the root by its end.
-pub data Run {
-  name: Text,
-  play: Play,
-  is_settled: Bool,
-  repairs: List<Repair>,
-  cleared_systems: Set<Text>,
-} where repairs.all(repair => repair.run == name)
+import ./repairs { Repair, Run }
 
 // An unsettled run has no last play if it was entered by an older build, which didn't keep one.
 pub type RunState = not_entered | unsettled(last_play: read Play?) | settled
@@ -218,10 +205,6 @@ fn Book.clear_as_in_scenario(edit self, run: Run) {
       @notes[index + 1] = "cleared in the scenario"
     }
   }
-}
-
-fn Run.clears(self, repair: Repair) -> Bool {
-  repair.run == @name and @cleared_systems.has(repair.system)
 }
 
 // Fails unless each system that was entered for this run has the same repairs as it had then.

@@ -1,3 +1,4 @@
+import ./payroll { Posting }
 import ./refusals { Refusal }
 
 fn waiting(waits: [Size]) -> Play {

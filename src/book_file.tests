@@ -1,7 +1,7 @@
 import system { FakeDisk }
-import ./book { Repair, Run }
 import ./payroll { Posting }
 import ./plays { Play }
+import ./repairs { Repair, Run }
 
 with Fs, Disk, FileInfo, FileControl = FakeDisk.new()
 

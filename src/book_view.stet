@@ -1,8 +1,9 @@
 // Shows the book to a clerk.
 import unicode
 import ./amounts { Amount }
-import ./book { Book, Repair }
+import ./book { Book }
 import ./messages { Decision }
+import ./repairs { Repair }
 import ./summary { indented_table }
 
 // A repair's number, run, system, remedy and amount.

@@ -4,7 +4,7 @@ import cli
 import io
 import printf
 import system
-import ./book { Book, Run }
+import ./book { Book }
 import ./book_file { NotSaved }
 import ./book_view
 import ./cluster { Cluster, is_cleared }
@@ -14,7 +14,8 @@ import ./payroll { SystemId, root }
 import ./plays { Play }
 import ./ranges { Range }
 import ./refusals { Refusal, refuse }
-import ./repairs { ended_wrongly }
+import ./repair_list { ended_wrongly, is_listed }
+import ./repairs { Run }
 import ./scenario { Scenario }
 import ./simulation
 
@@ -41,10 +42,10 @@ fn exit_for(cluster: Cluster) -> Exit {
 
   prove every id: SystemId {
     if cluster.is_settled() {
-      repairs.is_listed(cluster, id) == (ended_wrongly(cluster, id) and not is_cleared(cluster, id))
+      is_listed(cluster, id) == (ended_wrongly(cluster, id) and not is_cleared(cluster, id))
     }
   } by {
-    repairs.lists_what_needs_repair(cluster, id)
+    repair_list.lists_what_needs_repair(cluster, id)
   }
 
   if not cluster.is_settled() { return :unsettled }

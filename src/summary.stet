@@ -5,7 +5,7 @@ import ./cluster { Cluster }
 import ./messages { Decision, Override, Report }
 import ./node { Node }
 import ./payroll { System, root }
-import ./repairs
+import ./repair_list
 
 // A posting's system, its employee and its amount.
 const repair_columns: List<unicode.Align> = [:left, :left, :right]
@@ -14,13 +14,13 @@ pub fn lines(cluster: Cluster) -> List<Text> {
   // Each override's list appears once, between the table of systems and the counts.
   claim result
     == system_lines(cluster)
-      + repairs.by_override(cluster)
+      + repair_list.by_override(cluster)
         .entry_list()
         .flat_map(group => repair_lines(cluster, group.key, group.value))
       + ["", verdict(cluster)]
 
   var lines = system_lines(cluster)
-  groups = repairs.by_override(cluster).entry_list()
+  groups = repair_list.by_override(cluster).entry_list()
   for done, group in groups {
     invariant lines
       == system_lines(cluster)
@@ -83,7 +83,7 @@ fn unfinished_business(node: Node) -> Str {
 
 // The reports that one override caused, after a blank line.
 fn repair_lines(cluster: Cluster, override: Override, reports: [Report]) -> List<Text> {
-  proved require every report in reports { repairs.belongs_under(cluster, report, override) }
+  proved require every report in reports { repair_list.belongs_under(cluster, report, override) }
   claim result.size >= 2 and result[0] == ""
 
   // Postings that were made are to be reversed, and those that weren't are to be made.
@@ -132,14 +132,14 @@ fn repair_rows(cluster: Cluster, reports: [Report]) -> List<List<Text>> {
 }
 
 fn verdict(cluster: Cluster) -> Text {
-  spec due = repairs.count(cluster)
+  spec due = repair_list.count(cluster)
   claim result.starts_with(
     "Postings to repair: {due.postings}. Open reports: {due.open_reports}. Cleared: {due.cleared}."
   )
 
   claim cluster.is_settled() or result.ends_with("The run hasn't settled, so more may come.")
 
-  repairs.Counts { postings, open_reports, cleared } = repairs.count(cluster)
+  repair_list.Counts { postings, open_reports, cleared } = repair_list.count(cluster)
   counts = "Postings to repair: {postings}. Open reports: {open_reports}. Cleared: {cleared}."
   if cluster.is_settled() { return counts }
   "{counts} The run hasn't settled, so more may come."
