@@ -54,7 +54,7 @@ pub spec fn is_cleared(cluster: Cluster, system: SystemId) -> Bool {
 }
 
 // What an operator forced at this very system, as opposed to an override that came down to it.
-pub spec fn forced_at(cluster: Cluster, id: SystemId) -> Decision? {
+pub spec fn operator_decision(cluster: Cluster, id: SystemId) -> Decision? {
   override = try cluster.nodes.get(id)?.override
   if override.at == id { override.decision } else { none }
 }
@@ -171,7 +171,10 @@ pub fn Cluster.apply(edit self, id: SystemId, event: Event) {
 
 pub fn Cluster.move_oldest(edit self, fate: Fate) {
   // No message starts an override, or clears a report.
-  claim every id: SystemId { forced_at(self, id) == forced_at(old self, id) }
+  claim every id: SystemId {
+    operator_decision(self, id) == operator_decision(old self, id)
+  }
+
   claim if has_no_override(old self) { has_no_override(self) }
   claim every system: SystemId { is_cleared(self, system) == is_cleared(old self, system) }
 

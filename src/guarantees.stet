@@ -1,7 +1,7 @@
 // What's proved of a cluster at any moment, for any tree and after any events. The claims speak
 // only of what the firm can see: the tree, each system's books and the root's reports. Cluster's
 // own claims say what can't change from one moment to the next.
-import ./cluster { Cluster, forced_at, has_had_no_trouble, has_vetoed }
+import ./cluster { Cluster, operator_decision, has_had_no_trouble, has_vetoed }
 import ./invariants { backs_run }
 import ./messages { Decision }
 import ./payroll { SystemId, is_in_branch, is_unchanged_branch, root }
@@ -22,7 +22,7 @@ pub proof fn override_has_a_source(cluster: Cluster, id: SystemId) {
   decreases id
   claim if cluster.nodes[id].override is some(override) {
     is_in_branch(cluster.tree, id, override.at)
-      and forced_at(cluster, override.at) == override.decision
+      and operator_decision(cluster, override.at) == override.decision
       and cluster.nodes[override.at].override == override
   }
 
