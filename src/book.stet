@@ -91,8 +91,6 @@ pub fn Book.employee(self, number: Int) -> Str {
   @corrected_names.get(number) else @repair(number).posting.employee
 }
 
-pub fn Book.employees(self) -> List<Str> { @numbers().map(number => @employee(number)) }
-
 pub fn Book.open_numbers(self) -> List<Int> {
   claim every number: Int { result.has(number) == is_open(self, number) }
 

@@ -103,12 +103,14 @@ test "a scenario clears a system in its own run only, and a replay doesn't open 
   expect book.notes.keys() == [2, 4] and book.notes[2] == "cleared in the scenario"
 }
 
+fn Book.employees(self) -> Text { @numbers().map(number => @employee(number)).join(" ") }
+
 test "a rename moves just the repairs under that whole name, open or cleared, in any run" {
   var book = Book()
   book.enter(run_of("jan", "lyon:Lea lyon:lea paris:Leah", cleared: ["lyon"]))
   book.enter(run_of("feb", "lyon:Léa paris:Lea"))
   expect book.rename("Lea", "Léa") == 2
-  expect book.employees().join(" ") == "Léa lea Leah Léa Léa"
+  expect book.employees() == "Léa lea Leah Léa Léa"
 }
 
 test "names that were merged are corrected again as one, even back to the first spelling" {
@@ -117,7 +119,7 @@ test "names that were merged are corrected again as one, even back to the first 
   _ = book.rename("Lea", "Léa")
   name = each("Leah", "Lea")
   expect book.rename("Léa", name) == 2
-  expect book.employees().join(" ") == "{name} {name} Luc"
+  expect book.employees() == "{name} {name} Luc"
 }
 
 test "a name that was given up can go to another employee" {
@@ -125,7 +127,7 @@ test "a name that was given up can go to another employee" {
   book.enter(run_of("jan", "lyon:Lea lyon:Luc"))
   _ = book.rename("Lea", "Léa")
   _ = book.rename("Luc", "Lea")
-  expect book.employees().join(" ") == "Léa Lea"
+  expect book.employees() == "Léa Lea"
 }
 
 test "a rename is refused if the names are the same, or no repair is under the old one now" {
@@ -154,5 +156,5 @@ test "repairs that arrive after a rename keep their spelling, in a new run or a 
   _ = book.rename("Lea", "Léa")
   book.enter(run_of("feb", "lyon:Lea"))
   book.enter(run_of("jan", "paris:Lea lyon:Lea"))
-  expect book.employees().join(" ") == "Léa Lea Lea"
+  expect book.employees() == "Léa Lea Lea"
 }

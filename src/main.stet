@@ -90,26 +90,26 @@ fn read_scenario(file: Path?) -> Scenario {
 
 // Every play has to pass this, apart from a replay of a run that's in the book. Older builds took
 // these names, and the runs that they entered can still be finished.
-fn refuse_bad_names(parsed: Scenario, run_name: Str?) {
+fn refuse_bad_names(run_name: Str?, bad_employee: Refusal?) {
   if run_name is some(name) { names.refuse_unreadable_run(name) }
-  if parsed.bad_name is some(refusal) { fail refusal }
+  if bad_employee is some(refusal) { fail refusal }
 }
 
 fn play_scenario(options: PlayOptions, entry: Entry?) -> u8 {
   parsed = read_scenario(options.file)
-  if entry is none { refuse_bad_names(parsed, run_name: none) }
+  if entry is none { refuse_bad_names(none, parsed.bad_name) }
   played = simulation.play(parsed, options.seed, options.is_traced)
   target = entry else return finish(played.transcript, exit_for(played.cluster))
   run = repairs.for_book(played.cluster, target.run, Play(parsed, options.seed))
-  saved = enter_run(target.book, run, parsed)
+  saved = enter_run(target.book, run, parsed.bad_name)
   finish_with_ending(played.transcript, saved, exit_for(played.cluster))
 }
 
 // A book that can't be read is refused first. Then a new run may be refused for its names, or a
 // replay for what it changes.
-fn enter_run(path: Path, run: Run, parsed: Scenario) -> Book {
+fn enter_run(path: Path, run: Run, bad_employee: Refusal?) -> Book {
   (saved, _) = book_file.update(path, may_create: true, (edit latest) => {
-    if latest.state_of(run.name) is :not_entered { refuse_bad_names(parsed, run.name) }
+    if latest.state_of(run.name) is :not_entered { refuse_bad_names(run.name, bad_employee) }
     latest.enter(run)
   })
 
@@ -134,7 +134,8 @@ fn show_history(path: Path) -> u8 {
 
 fn rename_employee(path: Path, old_argument: Str, new_name: Str) -> u8 {
   (saved, renamed) = book_file.update(path, may_create: false, (edit latest) => {
-    latest.rename(names.old_name(old_argument, latest.employees()), new_name)
+    old_name = names.old_name(old_argument, latest.repairs.size, number => latest.employee(number))
+    latest.rename(old_name, new_name)
   })
 
   finish_with_ending(["Repairs renamed: {renamed}."], saved, :clean)

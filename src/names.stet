@@ -19,11 +19,17 @@ pub fn problem_with_employee(words: [Str]) -> Text? {
   none
 }
 
-// The name that --rename means. If it isn't in the book, the book will refuse it.
-pub fn old_name(argument: Str, in_book: [Str]) -> Text {
+// The name that --rename means, given the employee of each of the book's repairs, by its number. If
+// it's none of those, the book will refuse it.
+pub fn old_name(argument: Str, last_number: Int, employee_of: fn(Int) -> Str) -> Text {
   name = employee(words_in(argument))
-  if in_book.has(name) { return name }
-  if in_book.first_where(kept => argument_for(kept) == name) is some(found) { return found }
+  for number in 1..=last_number {
+    if employee_of(number) == name { return name }
+  }
+
+  for number in 1..=last_number {
+    if argument_for(employee_of(number)) == name { return employee_of(number) }
+  }
 
   // This has to come after the search. A posting's employee can be a lone no-break space, or end in
   // a line break such as U+2028, and those names have to be corrected too.
