@@ -117,8 +117,8 @@ and told what differs:
   spacing, line endings and `report` lines don't count.
 
 Any replay is refused if an entered system's repairs would differ, or if the run had settled and
-would gain some. That's all that's asked of a settled run. A `clear` in the scenario clears that
-system's open repairs.
+would gain some. That's all that's asked of a settled run, which stays settled. A `clear` in the
+scenario clears that system's open repairs.
 
 ### Correcting a name
 This puts all of Luc's repairs under his full name:
@@ -198,8 +198,8 @@ these are only tested:
 - The book's commands show the right rows and nets, and `--list`, `--clear`, `--history` and
   `--rename` give the right exit codes.
 - Adding `recover` always finishes a run, with just the repairs that its scenario and seed give.
-- The simulated faults strike when they should, the log and the table of systems are right, and the
-  lists are ordered and lined up properly.
+- The simulated faults strike when they should, and a scenario's `recover` line ends them.
+- The log and the table of systems are right, and the lists are ordered and lined up properly.
 
 The largest test has 10,101 systems and 200,000 postings.
 
